@@ -1,0 +1,50 @@
+// All the tables, which every connection shares. A change runs on a draft, so if it fails or
+// panics, the tables stay as they were. A table lasts while someone sits at it, so the listener's
+// limit on connections limits them too.
+import shared_state { SharedState, Table, Visitor }
+import tasks
+import ./command { Name }
+import ./room { Outbox, Room }
+
+const output_added = tasks.Notify.new()
+
+pub shared port Shared = SharedState<Hall>
+pub type Hall { rooms: Table<Text, Room> = Table() }
+
+fn Hall.visit_tables(edit self, edit visitor: Visitor) { @rooms.visit(edit visitor) }
+
+pub fn new() -> SharedState<Hall> { shared_state.new(Hall {}, Hall.visit_tables) }
+
+// A place at a table, which is given up however its connection ends.
+pub unique type Place { table: Text, player: Text } cleanup leave(table, player)
+
+pub fn join(table: Name, player: Name) -> Place {
+  shared_state.change(Shared, (hall, tx) => {
+    hall.rooms.get_or_insert(table, Room()).join(player)
+    tx.wake_all(output_at(table))
+  })
+
+  Place { table, player }
+}
+
+fn leave(table: Str, player: Str) {
+  shared_state.change(Shared, (hall, tx) => {
+    edit room = hall.rooms.at_to_edit(table)
+    room.leave(player)
+    if room.is_empty() { hall.rooms.remove(table) }
+    tx.wake_all(output_at(table))
+  })
+}
+
+fn output_at(table: Str) -> tasks.Notify { output_added.derive_from_text(table) }
+
+// This is woken whenever `has_output` may have become true.
+pub fn Place.on_output(self) -> tasks.Notify { output_at(@table) }
+
+pub fn Place.has_output(self) -> Bool {
+  shared_state.read(Shared, hall => hall.rooms.at(@table).has_output(@player))
+}
+
+pub fn Place.take_outbox(self) -> Outbox {
+  shared_state.change(Shared, (hall, _) => hall.rooms.at_to_edit(@table).take_outbox(@player))
+}

@@ -1,0 +1,80 @@
+// Handles one connection: it reads commands, and sends the player whatever their table has for
+// them.
+import net
+import tasks
+import server/listener { Connection }
+import ./command { Command }
+import ./hall { Place }
+
+const max_line_size = 256
+const seated_idle_timeout = 1h  // Someone who has named the picture may only watch for a while.
+const welcome = "THROUGH COLORED PANES\nType: join NAME, or join NAME TABLE\n"
+
+pub const options: listener.Options = listener.Options {
+  idle_timeout: 5m,
+  shutdown_timeout: 4s,
+  files_per_connection: 0,
+  memory_per_connection: 160 << 10,  // a full outbox, and another that's being sent
+  limits: tasks.Limits { cpu: :per_slice(10s), memory: 4 << 20 },
+}
+
+pub fn handle_connection(edit connection: Connection) {
+  connection.send(welcome)
+  if find_place(edit connection) is some(place) { play(edit connection, place) }
+}
+
+// Returns none if the player quits without sitting down.
+fn find_place(edit connection: Connection) -> Place? {
+  loop {
+    connection.mark_idle()
+    line = connection.read_line(max_line_size)
+    match parse_or_advise(edit connection, line) else continue {
+      :join(player, table) => {
+        return hall.join(table, player) catch refusal {
+          connection.send("{refusal.advice}\n")
+          continue
+        }
+      }
+      :quit => {
+        connection.send("Goodbye.\n")
+        return none
+      }
+    }
+  }
+}
+
+fn play(edit connection: Connection, place: Place) {
+  connection.idle_timeout = seated_idle_timeout
+  loop {
+    outbox = place.take_outbox()
+    connection.send(outbox.text)
+    if outbox.is_last { return }
+
+    connection.mark_idle()
+    line = connection.read_line_or(max_line_size, place.on_output(), () => place.has_output())
+      else continue
+    match parse_or_advise(edit connection, line) else continue {
+      :join(_, _) => connection.send("You already have a seat.\n")
+      :quit => return connection.send("Goodbye.\n")
+    }
+  }
+}
+
+// People make typing mistakes, so a bad line doesn't end the connection.
+fn parse_or_advise(edit connection: Connection, line: [u8]) -> Command? {
+  command.parse(line) catch bad {
+    connection.send("{bad.advice}\n")
+    none
+  }
+}
+
+// The listener calls this whenever a connection ends, unless handle_connection returned normally.
+pub fn send_goodbye(socket: net.Conn, reason: listener.EndReason) {
+  match reason {
+    :full => _ = Net.write(socket, "The server is full. Try again later.\n")
+    :draining => _ = Net.write(socket, "The server is shutting down. Goodbye.\n")
+    :idle => _ = Net.write(socket, "You've been quiet for too long. Goodbye.\n")
+    :too_long => _ = Net.write(socket, "That line is too long. Goodbye.\n")
+    :stopped(_) | :closed | :aborted => {}
+  }
+}
