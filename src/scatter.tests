@@ -1,0 +1,36 @@
+fn marks_of(hidden: Board) -> Int {
+  hidden.rows.sum(row => row.count(square => square is not none))
+}
+
+test "the whole picture is on the board, and its key's pane shows each mark" (seed: u32) {
+  var rng = random.new(seed)
+  picture = gallery.pictures[rng.below(gallery.pictures.size)]
+  keys = choose_keys(edit rng)
+  painted = paint(picture, keys, edit rng)
+  expect marks_of(painted) == picture.lines.sum(line => line.size - line.count(" "))
+
+  var noisy = copy painted
+  add_noise(edit noisy, keys, edit rng)
+  var strays = 0
+  for row in 0..board_height {
+    for column in 0..board_width {
+      key = keys.at(column, row)
+      if painted.rows[row][column] is some(mark) {
+        expect noisy.rows[row][column] == mark and mark.color.has(key)
+      } else if noisy.rows[row][column] is some(mark) {
+        expect mark.color != color.black
+        if mark.color.has(key) { strays += 1 }
+      }
+    }
+  }
+
+  expect marks_of(noisy) > board_width * board_height * 3 / 4
+  expect strays < 45
+}
+
+test "each half has every key, and no column has one twice" (seed: u32) {
+  var rng = random.new(seed)
+  [top, bottom] = choose_keys(edit rng).patches
+  expect Primary.all.all(key => top.has(key) and bottom.has(key))
+  for i in 0..3 { expect top[i] != bottom[i] }
+}
