@@ -1,0 +1,44 @@
+fn anchor_round(count: PlayerCount, opener: Seat = 0, seed: Int = 1) -> Round {
+  var rng = random.new(seed)
+  deal(gallery.pictures[0], count, opener, edit rng)
+}
+
+test "no two seats have the same lens, or the same view" (seed: u32, count: PlayerCount) {
+  round = anchor_round(count, 1, seed)
+  for seat in 0..count {
+    for other in 0..seat {
+      expect round.lens(seat) != round.lens(other) and round.view(seat) != round.view(other)
+    }
+
+    is_narrow = count == 4 and seat == 1
+    expect Primary.all.count(primary => round.lens(seat).has(primary))
+      == if is_narrow { 1 } else { 2 }
+  }
+}
+
+test "turns go round the table from the opener, until they run out" {
+  var round = anchor_round(3, opener: 2)
+  expect round.slide(0, :red, :left, 1) fails Refusal.not_your_turn
+  expect round.slide(2, :red, :left, 13) fails pane.PastTheEdge { room: 12 }
+  round.slide(2, :green, :left, 5)
+  expect round.panes.map(each => (each.tint, each.left)) == [(:red, 12), (:green, 7), (:blue, 12)]
+
+  for turn in 0..23 { round.pass(turn % 3) }
+  expect round.whose_turn() is none and not round.is_over()
+  expect round.pass(each(0, 1, 2)) fails Refusal.no_turns_left
+}
+
+test "a player who folds is skipped, and the round ends when all have" {
+  var round = anchor_round(3)
+  round.fold(1)
+  round.pass(0)
+  expect round.whose_turn() == 2
+  expect round.pass(1) fails Refusal.not_guessing
+
+  round.fold(2)
+  expect round.whose_turn() == 0 and round.turns_taken == 1
+  round.pass(0)
+  expect round.whose_turn() == 0
+  round.fold(0)
+  expect round.is_over()
+}
