@@ -4,25 +4,31 @@ import ./board { Board, View }
 import ./color { Color, Primary }
 import ./gallery { Picture }
 import ./pane { Direction, Distance, Pane }
-import ./scatter
+import ./scatter { Puzzle }
 
 pub const min_players = 2
 pub const max_players = 4
 pub const max_turns = 24  // which two, three or four players can share equally
+pub const max_guesses = 3
+
+pub const opening_prize = 100
+pub const drop_per_turn = 3
+pub const drop_per_answer = 5
 
 pub type PlayerCount = Int where min_players <= it <= max_players
 
 // A player's position at the table, which is also the order of turns.
 pub type Seat = Int where 0 <= it < max_players
 
-pub type Standing = guessing | out
+pub type Standing = guessing | solved(points: Int) | out
 
-type Player { lens: Color, standing: Standing = :guessing }
+type Player { lens: Color, standing: Standing = :guessing, guesses: List<Text> = [] }
 
 fn Player.is_guessing(self) -> Bool { @standing is :guessing }
 
 pub type Round {
-  board: Board,
+  title: Text,
+  puzzle: Puzzle,
   pub readonly panes: [Pane; 3],
   players: List<Player>,
   mover: Seat,
@@ -34,14 +40,33 @@ pub type Round {
   // The turn never rests with someone who can't take it.
   claim @players[@mover].is_guessing() or not @players.any(player => player.is_guessing())
 
-pub type Refusal = not_your_turn | no_turns_left | not_guessing
+  // Nobody gets a fourth guess.
+  claim every player in @players {
+    player.guesses.size <= 3 and if player.is_guessing() { player.guesses.size < 3 }
+  }
+
+  // Whoever has named the picture got more than is on offer now.
+  claim every player in @players {
+    if player.standing is :solved(points) { points > prize_after(@turns_taken, @players) }
+  }
+
+  // No guess is given back, and nobody who has scored or dropped out gets another chance.
+  claim every method {
+    @players.size == (old @players).size and every seat, was in old @players {
+      was.guesses.size <= @players[seat].guesses.size
+        and if not was.is_guessing() { @players[seat] == was }
+    }
+  }
+
+pub type Refusal = not_your_turn | no_turns_left | not_guessing | already_guessed
 
 pub fn deal(picture: Picture, count: PlayerCount, opener: Seat, edit rng: Rng) -> Round {
   require opener < count
 
   lenses = deal_lenses(count, opener, edit rng)
   Round {
-    board: scatter.hide(picture, edit rng),
+    title: picture.title,
+    puzzle: scatter.hide(picture, edit rng),
     panes: [Pane(:red), Pane(:green), Pane(:blue)],
     players: lenses.map(lens => Player { lens }),
     mover: opener,
@@ -66,9 +91,28 @@ pub fn Round.lens(self, seat: Seat) -> Color { @players[seat].lens }
 pub fn Round.standing(self, seat: Seat) -> Standing { @players[seat].standing }
 
 pub fn Round.view(self, seat: Seat) -> View {
-  claim result == @board.view(@panes, @players[seat].lens)
+  claim result == @puzzle.noisy.view(@panes, @players[seat].lens)
 
-  @board.view(@panes, @lens(seat))
+  @puzzle.noisy.view(@panes, @lens(seat))
+}
+
+pub fn Round.guesses_left(self, seat: Seat) -> Int { max_guesses - @players[seat].guesses.size }
+
+// What the next right answer earns.
+pub fn Round.prize(self) -> Int { prize_after(@turns_taken, @players) }
+
+fn prize_after(turns: Int, players: [Player]) -> Int {
+  answers = players.count(player => player.standing is :solved(_))
+  opening_prize - drop_per_turn * turns - drop_per_answer * answers
+}
+
+pub data Solution { title: Text, picture: Board }
+
+// The only way for another module to get at the answer.
+pub fn Round.solution(self) -> Solution? {
+  claim (result is none) == @players.any(player => player.is_guessing())
+
+  if @is_over() { Solution { title: @title, picture: @puzzle.clean } } else { none }
 }
 
 pub fn Round.is_over(self) -> Bool { not @players.any(player => player.is_guessing()) }
@@ -101,13 +145,50 @@ pub fn Round.pass(edit self, seat: Seat) {
   @end_turn()
 }
 
+pub type Verdict = right(points: Int) | wrong
+
+// Spends a guess on the picture with this title. It needn't be the player's turn.
+pub fn Round.guess(edit self, seat: Seat, title: Str) -> Verdict {
+  spec player = (old @players)[seat]
+  claim succeeds == (player.is_guessing() and not player.guesses.has(title))
+  claim if fails { identical(self, old self) }
+  claim if succeeds {
+    @players[seat].guesses.size == player.guesses.size + 1
+      and (result is :right(_)) == (title == @title)
+  }
+
+  // A right answer earns something, but less than every one before it.
+  claim if succeeds and result is :right(points) {
+    points == (old self).prize()
+      and points > 0
+      and @players[seat].standing == :solved(points)
+      and every rival in old @players {
+        if rival.standing is :solved(earlier) { earlier > points }
+      }
+  }
+
+  @check_guessing(seat)
+  if @players[seat].guesses.has(title) { fail Refusal.already_guessed }
+  verdict: Verdict = if title == @title { :right(@prize()) } else { :wrong }
+  edit guesser = @players[seat]
+  guesser.guesses.push(title)
+  guesser.standing = match verdict {
+    :right(points) => :solved(points)
+    :wrong => if guesser.guesses.size < max_guesses { :guessing } else { :out }
+  }
+
+  @mover = mover_from(@players, @mover)
+  verdict
+}
+
 // Takes a player out of the rest of the round.
 pub fn Round.fold(edit self, seat: Seat) {
   claim if fails { identical(self, old self) }
   claim not @players[seat].is_guessing()
 
   @check_guessing(seat)
-  @settle(seat, :out)
+  @players[seat].standing = :out
+  @mover = mover_from(@players, @mover)
 }
 
 fn Round.check_guessing(self, seat: Seat) {
@@ -124,26 +205,19 @@ fn Round.end_turn(edit self) {
   require @turns_taken < max_turns
 
   @turns_taken += 1
-  @mover = next_mover(@players, @mover)
+  @mover = mover_from(@players, (@mover + 1) % @players.size)
 }
 
-// Ends a player's part in the round. If it was their turn, it goes to the next player unspent.
-fn Round.settle(edit self, seat: Seat, standing: Standing) {
-  require standing is not :guessing
-
-  @players[seat].standing = standing
-  if seat == @mover { @mover = next_mover(@players, seat) }
-}
-
-// The next player round the table who's still guessing, or else `mover` again.
-fn next_mover(players: [Player], mover: Seat) -> Seat {
-  require mover < players.size <= max_players
+// The first player who's still guessing, going round the table from `start`. So the turn of a
+// player who scores or drops out goes to the next one unspent.
+fn mover_from(players: [Player], start: Seat) -> Seat {
+  require start < players.size <= max_players
   claim result < players.size
   claim players[result].is_guessing() or not players.any(player => player.is_guessing())
 
-  for seat in mover + 1..players.size {
+  for seat in start..players.size {
     if players[seat].is_guessing() { return seat }
   }
 
-  players.find_where(player => player.is_guessing()) else mover
+  players.find_where(player => player.is_guessing()) else start
 }

@@ -42,3 +42,34 @@ test "a player who folds is skipped, and the round ends when all have" {
   round.fold(0)
   expect round.is_over()
 }
+
+test "the prize drops with each turn, and with each right answer" {
+  var round = anchor_round(3)
+  expect round.guess(2, "anchor") == :right(100)
+  expect round.guess(2, "anchor") fails Refusal.not_guessing
+  round.pass(0)
+  expect round.guess(1, "anchor") == :right(92)
+  expect round.whose_turn() == 0 and round.solution() is none
+  expect round.guess(0, "anchor") == :right(87)
+  expect round.solution()?.title == "anchor"
+}
+
+test "the last answer that's possible still earns something" {
+  var round = anchor_round(4)
+  for turn in 0..24 { round.pass(turn % 4) }
+  for seat, points in [28, 23, 18, 13] { expect round.guess(seat, "anchor") == :right(points) }
+}
+
+test "three wrong guesses put a player out, and a repeated one is free" {
+  var round = anchor_round(2)
+  expect round.guess(0, "cat") == :wrong
+  expect round.guess(0, "cat") fails Refusal.already_guessed
+  expect round.guess(0, "owl") == :wrong
+  expect round.guesses_left(0) == 1 and round.whose_turn() == 0
+  expect round.guess(0, "key") == :wrong
+  expect round.guess(0, "anchor") fails Refusal.not_guessing
+  expect round.whose_turn() == 1
+
+  for title in ["cat", "owl"] { expect round.guess(1, title) == :wrong }
+  expect round.guess(1, "anchor") == :right(100)
+}

@@ -34,11 +34,15 @@ fn Keys.at(self, column: Column, row: Row) -> Primary {
   @patches[row / patch_height][column / patch_width]
 }
 
-pub fn hide(picture: Picture, edit rng: Rng) -> Board {
+// The same picture, by itself and among the noise.
+pub data Puzzle { clean: Board, noisy: Board }
+
+pub fn hide(picture: Picture, edit rng: Rng) -> Puzzle {
   keys = choose_keys(edit rng)
-  var hidden = paint(picture, keys, edit rng)
-  add_noise(edit hidden, keys, edit rng)
-  hidden
+  clean = paint(picture, keys, edit rng)
+  var noisy = clean
+  add_noise(edit noisy, keys, edit rng)
+  Puzzle { clean, noisy }
 }
 
 // Puts the picture somewhere on an empty board.
