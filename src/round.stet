@@ -187,6 +187,14 @@ pub fn Round.fold(edit self, seat: Seat) {
   claim not @players[seat].is_guessing()
 
   @check_guessing(seat)
+  @drop_out(seat)
+}
+
+// Like `fold`, but it does nothing to a player who has already scored or dropped out.
+pub fn Round.drop_out(edit self, seat: Seat) {
+  claim not @players[seat].is_guessing()
+
+  if not @players[seat].is_guessing() { return }
   @players[seat].standing = :out
   @mover = mover_from(@players, @mover)
 }

@@ -1,0 +1,179 @@
+// A whole game: its rounds, its clock and its scores.
+import random { Rng }
+import ./color { Primary }
+import ./gallery { Picture }
+import ./pane { Direction, Distance }
+import ./round { PlayerCount, Round, Seat }
+
+// Time to look at the answer. It also keeps a late guess from being spent on the next picture.
+pub const break_time = 10s
+
+pub data Contestant { name: Text, score: Int = 0, has_left: Bool = false }
+
+pub type Game {
+  pub readonly contestants: List<Contestant>,
+  pub readonly round: Round,
+  pub readonly round_number: Int = 1,
+  pub readonly turn_time: Duration,
+  deadline: MonotonicTime,  // when the game moves on by itself
+  pictures: List<Picture>,  // one for each round
+  rng: Rng,
+}
+
+// What the game is waiting for. The last call is for guesses, after the turns have run out.
+pub type Stage = turn(seat: Seat, number: Int) | last_call | between_rounds | over
+
+pub type Move = slide(tint: Primary, Direction, Distance) | pass | guess(title: Text) | fold
+
+// Everyone is told of these, so none of them holds a guess.
+pub type Event =
+  | round_began
+  | slid(Seat, tint: Primary, Direction, Distance)
+  | passed(Seat)
+  | ran_out_of_time(Seat)
+  | guessed_right(Seat, points: Int)
+  | guessed_wrong(Seat)
+  | folded(Seat)
+  | last_call_ended
+
+// Everyone opens the same number of rounds.
+fn rounds_for(count: PlayerCount) -> Int {
+  if count == 3 { 3 } else { 4 }
+}
+
+pub fn Game.new(names: [Text], turn_time: Duration, now: MonotonicTime, seed: u64) -> Game {
+  require round.min_players <= names.size <= round.max_players
+
+  var rng = random.new(seed)
+  pictures = rng.sample(gallery.pictures, rounds_for(names.size))
+  first_round = round.deal(pictures[0], names.size, 0, edit rng)
+  Game {
+    contestants: names.map(name => Contestant { name }),
+    round: first_round,
+    turn_time,
+    deadline: now + turn_time,
+    pictures,
+    rng,
+  }
+}
+
+pub fn Game.round_count(self) -> Int { @pictures.size }
+
+pub fn Game.seat_of(self, name: Str) -> Seat {
+  @contestants.find_where(each => each.name == name) else panic("everyone at the table is playing")
+}
+
+pub fn Game.stage(self) -> Stage {
+  if @round.whose_turn() is some(seat) { return :turn(seat, @round.turns_taken + 1) }
+  if not @round.is_over() { return :last_call }
+  if @round_number < @round_count() and not @is_abandoned() { :between_rounds } else { :over }
+}
+
+fn Game.is_abandoned(self) -> Bool {
+  @contestants.count(each => not each.has_left) < round.min_players
+}
+
+// The names of those who have the best score among the players who stayed.
+pub fn Game.leaders(self) -> List<Text> {
+  present = @contestants.filter(each => not each.has_left)
+  best = present.map(each => each.score).max()
+  present.filter(each => each.score == best).map(each => each.name)
+}
+
+pub fn Game.play(edit self, seat: Seat, move: Move, now: MonotonicTime) -> Event {
+  // A refused move costs nothing, and buys no time.
+  claim if fails { identical(self, old self) }
+
+  // Only a right answer changes a score, and only that of the player who gave it.
+  claim if succeeds {
+    every other, was in old @contestants {
+      @contestants[other].score
+        == was.score + match result {
+          :guessed_right(_, points) if other == seat => points
+          else => 0
+        }
+    }
+  }
+
+  before = @stage()
+  event = @apply(seat, move)
+  @restart_clock_if_past(before, now)
+  event
+}
+
+fn Game.apply(edit self, seat: Seat, move: Move) -> Event {
+  match move {
+    :slide(tint, direction, distance) => {
+      @round.slide(seat, tint, direction, distance)
+      :slid(seat, tint, direction, distance)
+    }
+    :pass => {
+      @round.pass(seat)
+      :passed(seat)
+    }
+    :guess(title) => {
+      :right(points) = @round.guess(seat, title) else return :guessed_wrong(seat)
+      @contestants[seat].score += points
+      :guessed_right(seat, points)
+    }
+    :fold => {
+      @round.fold(seat)
+      :folded(seat)
+    }
+  }
+}
+
+// If only one player is left after this, the game is over.
+pub fn Game.leave(edit self, seat: Seat, now: MonotonicTime) {
+  before = @stage()
+  @contestants[seat].has_left = true
+  @round.drop_out(seat)
+  if @is_abandoned() { @end_round() }
+  @restart_clock_if_past(before, now)
+}
+
+pub fn Game.is_due(self, now: MonotonicTime) -> Bool { now >= @deadline }
+
+// Moves the game on, if its players have let the deadline pass.
+pub fn Game.tick(edit self, now: MonotonicTime) -> Event? {
+  if not @is_due(now) { return none }
+  before = @stage()
+  event: Event = match before {
+    :turn(seat, _) => {
+      @round.pass(seat) catch _ { panic("a player can always pass on their turn") }
+      :ran_out_of_time(seat)
+    }
+    :last_call => {
+      @end_round()
+      :last_call_ended
+    }
+    :between_rounds => {
+      @begin_next_round()
+      :round_began
+    }
+    :over => return none
+  }
+
+  @restart_clock_if_past(before, now)
+  event
+}
+
+fn Game.end_round(edit self) {
+  for seat in 0..@contestants.size { @round.drop_out(seat) }
+}
+
+fn Game.begin_next_round(edit self) {
+  count = @contestants.size
+  @round = round.deal(@pictures[@round_number], count, @round_number % count, edit @rng)
+  @round_number += 1
+  for seat, contestant in @contestants {
+    if contestant.has_left { @round.drop_out(seat) }
+  }
+}
+
+// Each stage gets its time once, so a guess doesn't lengthen anyone's turn.
+fn Game.restart_clock_if_past(edit self, before: Stage, now: MonotonicTime) {
+  stage = @stage()
+  if stage == before { return }
+  @deadline = now + if stage is :between_rounds { break_time } else { @turn_time }
+}
