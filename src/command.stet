@@ -10,24 +10,31 @@ fn is_name(text: Str) -> Bool {
   1 <= text.size <= max_name_size and text.bytes.all(byte => byte is 'a'..='z' | '0'..='9')
 }
 
-pub type Command = join(player: Name, table: Name) | quit
+// What a player can ask of the table that they're sitting at.
+pub type Request = start | look
 
-// A line that isn't a command, with what to tell whoever typed it.
-pub data BadLine { advice: Text }
+pub type Command =
+  | join(player: Name, table: Name)
+  | ask(Request)
+  | quit
+  | blank
+  | mistake(advice: Text)
 
-// Returns none for a blank line.
-pub fn parse(line: [u8]) -> Command? {
+pub fn parse(line: [u8]) -> Command {
   text = line.utf8_lossy().lower_ascii()
   match text.words().list() {
-    [] => none
-    ["join", player] => :join(parse_name(player), parse_name(default_table))
-    ["join", player, table] => :join(parse_name(player), parse_name(table))
-    ["join", ..] => fail BadLine { advice: "Type: join NAME, or join NAME TABLE" }
+    [] => :blank
+    ["join", player] => parse_join(player, default_table)
+    ["join", player, table] => parse_join(player, table)
+    ["join", ..] => :mistake("Type: join NAME, or join NAME TABLE")
+    ["start"] => :ask(:start)
+    ["look"] => :ask(:look)
     ["quit"] => :quit
-    else => fail BadLine { advice: "That isn't a command." }
+    else => :mistake("That isn't a command.")
   }
 }
 
-fn parse_name(word: Str) -> Name {
-  Name.of(word) else fail BadLine { advice: "A name is 1 to {max_name_size} letters or digits." }
+fn parse_join(player: Str, table: Str) -> Command {
+  if is_name(player) and is_name(table) { return :join(player, table) }
+  :mistake("A name is 1 to {max_name_size} letters or digits.")
 }

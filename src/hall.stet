@@ -3,24 +3,26 @@
 // limit on connections limits them too.
 import shared_state { SharedState, Table, Visitor }
 import tasks
-import ./command { Name }
+import ./command { Name, Request }
 import ./room { Outbox, Room }
 
 const output_added = tasks.Notify.new()
 
 pub shared port Shared = SharedState<Hall>
-pub type Hall { rooms: Table<Text, Room> = Table() }
+pub type Hall { turn_time: Duration, rooms: Table<Text, Room> = Table() }
 
 fn Hall.visit_tables(edit self, edit visitor: Visitor) { @rooms.visit(edit visitor) }
 
-pub fn new() -> SharedState<Hall> { shared_state.new(Hall {}, Hall.visit_tables) }
+pub fn new(turn_time: Duration) -> SharedState<Hall> {
+  shared_state.new(Hall { turn_time }, Hall.visit_tables)
+}
 
 // A place at a table, which is given up however its connection ends.
 pub unique type Place { table: Text, player: Text } cleanup leave(table, player)
 
 pub fn join(table: Name, player: Name) -> Place {
   shared_state.change(Shared, (hall, tx) => {
-    hall.rooms.get_or_insert(table, Room()).join(player)
+    hall.rooms.get_or_insert(table, Room(hall.turn_time)).join(player)
     tx.wake_all(output_at(table))
   })
 
@@ -30,10 +32,24 @@ pub fn join(table: Name, player: Name) -> Place {
 fn leave(table: Str, player: Str) {
   shared_state.change(Shared, (hall, tx) => {
     edit room = hall.rooms.at_to_edit(table)
-    room.leave(player)
+    room.leave(player, Clock.monotonic())
     if room.is_empty() { hall.rooms.remove(table) }
     tx.wake_all(output_at(table))
   })
+}
+
+// The answer comes by way of the outbox.
+pub fn Place.ask(self, request: Request) {
+  shared_state.change(Shared, (hall, tx) => {
+    seed = Random.bytes(8).load_le64(0)
+    hall.rooms.at_to_edit(@table).handle(@player, request, Clock.monotonic(), seed)
+    tx.wake_all(output_at(@table))
+  })
+}
+
+// Only the player's own task calls this, so there's nobody to wake.
+pub fn Place.tell(self, line: Str) {
+  shared_state.change(Shared, (hall, _) => hall.rooms.at_to_edit(@table).tell(@player, line))
 }
 
 fn output_at(table: Str) -> tasks.Notify { output_added.derive_from_text(table) }

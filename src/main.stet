@@ -1,4 +1,4 @@
-// panes --listen HOST:PORT
+// panes --listen HOST:PORT [--turn-time DURATION]
 //
 // Serves Through Colored Panes, a picture-guessing contest, to line-by-line clients.
 
@@ -10,13 +10,16 @@ import ./hall { Shared }
 import ./talk
 
 data Options is cli.Cli {
-  listen: net.Address,  // where players connect
+  listen: net.Address,        // where players connect
+  turn_time: TurnTime = 45s,  // how long a player has to move, from 1s to 1h
 }
+
+type TurnTime = Duration where 1s <= it <= 1h
 
 // The exit code is 2 for a bad option, and 1 for any other failure.
 fn main() {
-  Options { listen: address } = cli.read<Options>("panes")
-  with Shared = hall.new() {
+  Options { listen: address, turn_time } = cli.read<Options>("panes")
+  with Shared = hall.new(turn_time) {
     has_listened = listener.serve(
       address.host,
       address.port,

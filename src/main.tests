@@ -25,12 +25,13 @@ fn seat(players: [Str]) {
 
 test "players hear who comes and goes at their own table" with scenarios {
   with_server(() => {
+    bob_sat_down = "bob sits down. At the table: ann, bob.\nType start when everyone's here.\n"
     expect receive("ann").starts_with("THROUGH COLORED PANES\n")
     expect send("ann", "join Ann\r\n") == "ann sits down. At the table: ann.\n"
     expect send("bob", "join ann\n").ends_with("Somebody at that table has that name.\n")
-    expect send("bob", "join bob\n") == "bob sits down. At the table: ann, bob.\n"
+    expect send("bob", "join bob\n") == bob_sat_down
     expect send("cy", "join ann den\n").ends_with("ann sits down. At the table: ann.\n")
-    expect receive("ann") == "bob sits down. At the table: ann, bob.\n"
+    expect receive("ann") == bob_sat_down
     expect send("ann", "join ann den\n") == "You already have a seat.\n"
 
     close("bob")
@@ -67,5 +68,41 @@ test "a shutdown tells the players, and doesn't wait for them" with scenarios {
     expect since.exit_codes() == [0]
     expect checkpoint().at - since.at < 1000
     expect receive("ann") == "The server is shutting down. Goodbye.\n"
+  })
+}
+
+// The squares inside the frame of the last board in `text`.
+fn squares_in(text: Str) -> List<Text> {
+  rows = text.lines().filter(line => line.size == 42 and line[4] == '|')
+  rows.last_items(12).map(row => copy row[5..41])
+}
+
+test "a game needs two players, and each sees it differently" with scenarios {
+  with_server(() => {
+    expect send("ann", "start\n").ends_with("Sit down first. Type: join NAME\n")
+    seat(["ann"])
+    expect send("ann", "start\n") == "A game needs at least two players.\n"
+    expect send("ann", "look\n").starts_with("There's no game yet.")
+    seat(["bob"])
+    _ = receive("ann")
+
+    (for_bob, for_ann) = (send("bob", "start\n"), receive("ann"))
+    expect for_ann.ends_with("The picture is worth 100. Turn 1 of 24: YOUR move.\n")
+    expect for_bob.ends_with("The picture is worth 100. Turn 1 of 24: ann's move.\n")
+    expect squares_in(for_ann).size == 12 and squares_in(for_ann) != squares_in(for_bob)
+    expect "\n=== Round 1 of 4 ===\n" + send("ann", "look\n") == for_ann
+
+    expect send("ann", "start\n") == "The game has already started.\n"
+    expect send("cy", "join cy\n").contains("That table is in the middle of a game.")
+  })
+}
+
+test "when two start at once, there's one game" with scenarios {
+  with_server(() => {
+    players = ["ann", "bob"]
+    seat(players)
+    replies = simulate(only: [], () => tasks.map(players, player => send(player, "start\n")))
+    expect replies.all(reply => reply.count("=== Round 1 of 4 ===") == 1)
+    expect replies.count(reply => reply.ends_with("The game has already started.\n")) == 1
   })
 }

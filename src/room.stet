@@ -1,7 +1,9 @@
-// The players at one table, and what each of them has yet to be sent.
-import ./command { Name }
+// The players at one table, their game, and what each of them has yet to be sent.
+import ./command { Name, Request }
+import ./game { Game }
+import ./round { Seat, max_players, min_players }
+import ./wording
 
-const max_players = 4
 const max_outbox_size = 64 << 10  // A player who falls further behind than this is disconnected.
 
 // If `is_last` is set, the player's connection ends once `text` has been sent.
@@ -15,28 +17,75 @@ fn Outbox.add_line(edit self, line: Str) {
 
 type Member { name: Name, outbox: Outbox = Outbox {} }
 
-pub type Room { members: List<Member> = [] }
+pub type Room { turn_time: Duration, members: List<Member> = [], game: Game? = none }
   claim @members.size <= max_players
 
-pub table JoinRefusal | advice: Str {
-  name_taken          | "Somebody at that table has that name."
-  table_full          | "That table is full. Try another: join NAME TABLE"
+pub table Refusal | advice: Str {
+  name_taken      | "Somebody at that table has that name."
+  table_full      | "That table is full. Try another: join NAME TABLE"
+  table_busy      | "That table is in the middle of a game. Try another: join NAME TABLE"
+  too_few_players | "A game needs at least two players."
+  already_started | "The game has already started."
+  not_started     | "There's no game yet. Type start when everyone's here."
 }
 
-pub fn Room.new() -> Room { Room {} }
+pub fn Room.new(turn_time: Duration) -> Room { Room { turn_time } }
 
 pub fn Room.is_empty(self) -> Bool { @members.is_empty() }
 
-pub fn Room.join(edit self, name: Name) fails JoinRefusal {
-  if @members.size >= max_players { fail JoinRefusal.table_full }
-  if @members.any(member => member.name == name) { fail JoinRefusal.name_taken }
+pub fn Room.join(edit self, name: Name) fails Refusal {
+  if @game is not none { fail Refusal.table_busy }
+  if @members.size >= max_players { fail Refusal.table_full }
+  if @members.any(member => member.name == name) { fail Refusal.name_taken }
   @members.push(Member { name })
   @tell_everyone("{name} sits down. At the table: {@names().join(", ")}.")
+  if @members.size >= min_players { @tell_everyone("Type start when everyone's here.") }
 }
 
-pub fn Room.leave(edit self, name: Str) {
+pub fn Room.leave(edit self, name: Str, now: MonotonicTime) {
   @members.retain(member => member.name != name)
   @tell_everyone("{name} has left.")
+  edit game = @game else return
+  game.leave(game.seat_of(name), now)
+  @prompt_everyone()
+}
+
+// `seed` is for dealing, if the request starts a game.
+pub fn Room.handle(edit self, name: Str, request: Request, now: MonotonicTime, seed: u64) {
+  match request {
+    :start => @start(now, seed)
+    :look => @look(name)
+  }
+}
+
+fn Room.start(edit self, now: MonotonicTime, seed: u64) {
+  if @game is not none { fail Refusal.already_started }
+  if @members.size < min_players { fail Refusal.too_few_players }
+  game = Game(@members.map(member => member.name), @turn_time, now, seed)
+  @tell_everyone(wording.round_heading(game))
+  @game = game
+  @tell_each(wording.board_for)
+  @prompt_everyone()
+}
+
+fn Room.look(edit self, name: Str) {
+  game = @game else fail Refusal.not_started
+  seat = game.seat_of(name)
+  @tell(name, "{wording.board_for(game, seat)}\n{wording.prompt(game, seat)}")
+}
+
+// Says what the game is waiting for, and clears it away if it's over.
+fn Room.prompt_everyone(edit self) {
+  @tell_each(wording.prompt)
+  if @game?.stage() == :over { @game = none }
+}
+
+// Tells each player what's meant for their own seat.
+fn Room.tell_each(edit self, text_for: fn(Game, Seat) -> Text) {
+  game = @game else panic("only a game has seats")
+  for edit member in @members {
+    member.outbox.add_line(text_for(game, game.seat_of(member.name)))
+  }
 }
 
 pub fn Room.has_output(self, name: Str) -> Bool {

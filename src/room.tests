@@ -1,5 +1,5 @@
 test "a player who never reads is cut off, and the others aren't" {
-  var room = Room()
+  var room = Room(30s)
   room.join("ann")
   room.join("bob")
   for _ in 0..100 {

@@ -3,7 +3,7 @@
 import net
 import tasks
 import server/listener { Connection }
-import ./command { Command }
+import ./command
 import ./hall { Place }
 
 const max_line_size = 256
@@ -23,26 +23,33 @@ pub fn handle_connection(edit connection: Connection) {
   if find_place(edit connection) is some(place) { play(edit connection, place) }
 }
 
-// Returns none if the player quits without sitting down.
+// Returns none if the player quits without sitting down. People make typing mistakes, so a bad
+// line doesn't end the connection.
 fn find_place(edit connection: Connection) -> Place? {
   loop {
     connection.mark_idle()
     line = connection.read_line(max_line_size)
-    match parse_or_advise(edit connection, line) else continue {
+    advice: Text = match command.parse(line) {
       :join(player, table) => {
         return hall.join(table, player) catch refusal {
           connection.send("{refusal.advice}\n")
           continue
         }
       }
+      :ask(_) => "Sit down first. Type: join NAME"
+      :mistake(advice) => advice
+      :blank => continue
       :quit => {
         connection.send("Goodbye.\n")
         return none
       }
     }
+
+    connection.send("{advice}\n")
   }
 }
 
+// Every reply goes through the outbox, so that none overtakes the news that explains it.
 fn play(edit connection: Connection, place: Place) {
   connection.idle_timeout = seated_idle_timeout
   loop {
@@ -53,18 +60,13 @@ fn play(edit connection: Connection, place: Place) {
     connection.mark_idle()
     line = connection.read_line_or(max_line_size, place.on_output(), () => place.has_output())
       else continue
-    match parse_or_advise(edit connection, line) else continue {
-      :join(_, _) => connection.send("You already have a seat.\n")
-      :quit => return connection.send("Goodbye.\n")
+    match command.parse(line) {
+      :join(_, _) => place.tell("You already have a seat.")
+      :ask(request) => place.ask(request) catch refusal { place.tell(refusal.advice) }
+      :mistake(advice) => place.tell(advice)
+      :blank => {}
+      :quit => return connection.send("{place.take_outbox().text}Goodbye.\n")
     }
-  }
-}
-
-// People make typing mistakes, so a bad line doesn't end the connection.
-fn parse_or_advise(edit connection: Connection, line: [u8]) -> Command? {
-  command.parse(line) catch bad {
-    connection.send("{bad.advice}\n")
-    none
   }
 }
 
