@@ -1,7 +1,12 @@
 // Reads the lines that players type. Case and spacing never matter.
+import ./color { Primary }
+import ./gallery
+import ./game { Move }
+import ./pane { Direction, Distance }
 
 const max_name_size = 16
 const default_table = "main"
+const slide_advice = "Name a pane, a direction and a number of squares, as in: red left 12"
 
 // The name of a player or a table. Others are shown it, so it can't hold a control character.
 pub type Name = Text where is_name(it)
@@ -11,7 +16,7 @@ fn is_name(text: Str) -> Bool {
 }
 
 // What a player can ask of the table that they're sitting at.
-pub type Request = start | look
+pub type Request = start | look | play(Move)
 
 pub type Command =
   | join(player: Name, table: Name)
@@ -22,14 +27,21 @@ pub type Command =
 
 pub fn parse(line: [u8]) -> Command {
   text = line.utf8_lossy().lower_ascii()
-  match text.words().list() {
+  words = text.words().list()
+  match words {
     [] => :blank
     ["join", player] => parse_join(player, default_table)
     ["join", player, table] => parse_join(player, table)
     ["join", ..] => :mistake("Type: join NAME, or join NAME TABLE")
     ["start"] => :ask(:start)
     ["look"] => :ask(:look)
+    ["pass"] => :ask(:play(:pass))
+    ["fold"] => :ask(:play(:fold))
+    ["guess", word] => parse_guess(word)
+    ["guess", ..] => :mistake("Type: guess WORD")
     ["quit"] => :quit
+    ["slide", ..] => parse_slide(words[1..]) else :mistake(slide_advice)
+    [tint, ..] if parse_tint(tint) is not none => parse_slide(words) else :mistake(slide_advice)
     else => :mistake("That isn't a command.")
   }
 }
@@ -38,3 +50,25 @@ fn parse_join(player: Str, table: Str) -> Command {
   if is_name(player) and is_name(table) { return :join(player, table) }
   :mistake("A name is 1 to {max_name_size} letters or digits.")
 }
+
+// A word that names no picture is refused here, so a spelling mistake never costs a guess.
+fn parse_guess(word: Str) -> Command {
+  title = gallery.title_for(word) else return :mistake("No picture has that name, so it's free.")
+  :ask(:play(:guess(title)))
+}
+
+fn parse_slide(words: [Str]) -> Command? {
+  [tint, direction, distance] = words else return none
+  squares = try Distance.of(try distance.to_int())
+  :ask(:play(:slide(try parse_tint(tint), try parse_direction(direction), squares)))
+}
+
+fn parse_tint(word: Str) -> Primary? {
+  Primary.all.first_where(each => stands_for(word, each.name))
+}
+
+fn parse_direction(word: Str) -> Direction? {
+  Direction.all.first_where(each => stands_for(word, each.name))
+}
+
+fn stands_for(word: Str, name: Str) -> Bool { word == name or word == name[..1] }

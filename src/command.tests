@@ -10,3 +10,16 @@ test "a name is short, and can't disturb a terminal" {
 test "any bytes are read or refused" (line: List<u8>) {
   if parse(line) is :mistake(advice) { expect advice != "" }
 }
+
+expect parse("red left 12") == :ask(:play(:slide(:red, :left, 12)))
+expect parse("slide Blue down 1") == :ask(:play(:slide(:blue, :down, 1)))
+expect parse("r r 3") == :ask(:play(:slide(:red, :right, 3)))
+expect parse("guess Boat") == :ask(:play(:guess("sailboat")))
+expect parse("guess saleboat") is :mistake(_)
+
+test "a slide that's nearly right gets advice" {
+  line = each("red", "slide", "red left", "g sideways 1", "b u 1 2", "slide pink up 1")
+  expect parse(line) == :mistake(slide_advice)
+  expect parse("red up {each("0", "-1", "37", "1.5", "99999999999999999999")}")
+    == :mistake(slide_advice)
+}

@@ -2,6 +2,7 @@
 // race can be repeated.
 import tasks
 import server/scenarios { checkpoint, close, send_sigterm, write_bytes }
+import ./gallery
 
 fn with_server(scenario: fn()) {
   scenarios.run(main, settings: ["--listen", "127.0.0.1:8090"], scenario)
@@ -104,5 +105,114 @@ test "when two start at once, there's one game" with scenarios {
     replies = simulate(only: [], () => tasks.map(players, player => send(player, "start\n")))
     expect replies.all(reply => reply.count("=== Round 1 of 4 ===") == 1)
     expect replies.count(reply => reply.ends_with("The game has already started.\n")) == 1
+  })
+}
+
+// Starts a game, with nothing left unread.
+fn start(players: [Str]) {
+  seat(players)
+  _ = send(players[0], "start\n")
+  for player in players { _ = receive(player) }
+}
+
+// How much better a picture fits what's seen than it would by chance, in its best position.
+fn likeness(picture: gallery.Picture, squares: [Text]) -> Int {
+  var best = 0
+  for top in 0..=12 - picture.height() {
+    for left in 0..=36 - picture.width() {
+      var score = 0
+      for row, line in picture.lines {
+        for column, glyph in line.bytes {
+          seen = squares[top + row][left + column]
+          if glyph != ' ' and seen != ' ' {
+            score += if seen == glyph { 1 } else { -100 }
+          }
+        }
+      }
+
+      best = max(best, score)
+    }
+  }
+
+  best
+}
+
+// The titles from the likeliest to the least, judged only by what the server shows this player.
+fn study(player: Str) -> List<Text> {
+  squares = squares_in(send(player, "look\n"))
+  gallery.pictures.sorted_by(picture => -likeness(picture, squares)).map(picture => picture.title)
+}
+
+test "a slide is shown to everyone, and a refused one to nobody else" with scenarios {
+  with_server(() => {
+    start(["ann", "bob"])
+    expect send("bob", "red left 1\n") == "It isn't your turn, but you can guess at any time.\n"
+    expect send("ann", "red up 3\n") == "That pane can only go 2 squares that way.\n"
+    expect receive("bob") == ""
+
+    heading = "\nann slides red left 12.\n     RRRRRRRRRRRR\n"
+    expect send("ann", "red left 12\n").starts_with(heading)
+    for_bob = receive("bob")
+    expect for_bob.starts_with(heading) and for_bob.ends_with("97. Turn 2 of 24: YOUR move.\n")
+    expect send("bob", "r l 1\n") == "That pane is already at that edge.\n"
+    expect send("bob", "pass\n")
+      == "bob passes.\nThe picture is worth 94. Turn 3 of 24: ann's move.\n"
+  })
+}
+
+test "guesses, lenses and the answer are secret until the round ends" with scenarios {
+  with_server(() => {
+    start(["ann", "bob"])
+    titles = study("ann")
+    expect send("ann", "guess blancmange\n") == "No picture has that name, so it's free.\n"
+    _ = send("ann", "guess {titles[1]}\n")
+    expect send("ann", "guess {titles[1]}\n") == "You've tried that one already, so it's free.\n"
+    _ = send("ann", "guess {titles[0]}\n")
+    expect receive("bob") == """
+      ann guesses wrong, and has 2 guesses left.
+      The picture is worth 100. Turn 1 of 24: ann's move.
+      ann names the picture, for 100 points!
+      The picture is worth 95. Turn 1 of 24: YOUR move.
+
+      """
+
+    for_bob = send("bob", "look\n")
+    expect for_bob.count("lens") == 1 and not for_bob.contains(titles[0])
+
+    unveiling = send("bob", "fold\n")
+    expect unveiling.starts_with("bob folds.\n\nIt was the {titles[0]}!\n")
+    expect unveiling.contains(" lens) earned 100, for 100 in all.\nbob (")
+    expect receive("ann") == unveiling
+    expect send("bob", "guess {titles[0]}\n")
+      == "You're done with this picture. Wait for the next.\n"
+  })
+}
+
+test "right answers that arrive together each earn a different prize, once" with scenarios {
+  with_server(() => {
+    players = ["ann", "bob", "cy"]
+    start(players)
+    twice = "guess {study("ann")[0]}\n".repeat(2)
+    replies = simulate(only: [], () => tasks.map(players, player => send(player, twice)))
+    for reply in replies {
+      expect reply.count("names the picture") == 3
+      for points in [100, 95, 90] {
+        expect reply.count("earned {points}, for {points} in all") == 1
+      }
+    }
+  })
+}
+
+test "the last player at a table wins, and can start again" with scenarios {
+  with_server(() => {
+    start(["ann", "bob", "cy"])
+    close("ann")
+    expect receive("bob") == "ann has left.\nThe picture is worth 100. Turn 1 of 24: YOUR move.\n"
+    _ = send("cy", "quit\n")
+    expect receive("bob")
+      .ends_with("and has left.\nGame over: bob wins. Type start to play again.\n")
+
+    seat(["dee"])
+    expect send("dee", "start\n").ends_with("Turn 1 of 24: bob's move.\n")
   })
 }

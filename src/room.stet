@@ -1,6 +1,7 @@
 // The players at one table, their game, and what each of them has yet to be sent.
 import ./command { Name, Request }
-import ./game { Game }
+import ./game { Event, Game, Move }
+import ./pane
 import ./round { Seat, max_players, min_players }
 import ./wording
 
@@ -46,7 +47,9 @@ pub fn Room.leave(edit self, name: Str, now: MonotonicTime) {
   @members.retain(member => member.name != name)
   @tell_everyone("{name} has left.")
   edit game = @game else return
+  was_unveiled = game.round.is_over()
   game.leave(game.seat_of(name), now)
+  if not was_unveiled { @unveil_if_over() }
   @prompt_everyone()
 }
 
@@ -55,23 +58,45 @@ pub fn Room.handle(edit self, name: Str, request: Request, now: MonotonicTime, s
   match request {
     :start => @start(now, seed)
     :look => @look(name)
+    :play(move) => @play(name, move, now)
   }
 }
 
 fn Room.start(edit self, now: MonotonicTime, seed: u64) {
   if @game is not none { fail Refusal.already_started }
   if @members.size < min_players { fail Refusal.too_few_players }
-  game = Game(@members.map(member => member.name), @turn_time, now, seed)
-  @tell_everyone(wording.round_heading(game))
-  @game = game
-  @tell_each(wording.board_for)
-  @prompt_everyone()
+  @game = Game(@members.map(member => member.name), @turn_time, now, seed)
+  @announce(:round_began)
 }
 
 fn Room.look(edit self, name: Str) {
   game = @game else fail Refusal.not_started
   seat = game.seat_of(name)
   @tell(name, "{wording.board_for(game, seat)}\n{wording.prompt(game, seat)}")
+}
+
+fn Room.play(edit self, name: Str, move: Move, now: MonotonicTime) {
+  edit game = @game else fail Refusal.not_started
+  event = game.play(game.seat_of(name), move, now) catch refusal {
+    return @tell(name, match refusal {
+      round.Refusal(reason) => wording.refusal(reason)
+      pane.PastTheEdge(edge) => wording.past_the_edge(edge.room)
+    })
+  }
+
+  @announce(event)
+}
+
+fn Room.announce(edit self, event: Event) {
+  @tell_each((game, _) => wording.news(game, event))
+  if event is :round_began | :slid(_, _, _, _) { @tell_each(wording.board_for) }
+  @unveil_if_over()
+  @prompt_everyone()
+}
+
+fn Room.unveil_if_over(edit self) {
+  solution = @game?.round.solution() else return
+  @tell_each((game, _) => wording.unveiling(game, solution))
 }
 
 // Says what the game is waiting for, and clears it away if it's over.

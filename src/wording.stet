@@ -1,12 +1,39 @@
 // What players are told about a game.
-import ./game { Game }
-import ./round { Seat }
+import ./game { Event, Game }
+import ./round { Seat, Solution }
 import ./screen
 
 fn name_at(game: Game, seat: Seat) -> Str { game.contestants[seat].name }
 
-pub fn round_heading(game: Game) -> Text {
-  "\n=== Round {game.round_number} of {game.round_count()} ==="
+// The news of something that has just happened, which is the same for everyone.
+pub fn news(game: Game, event: Event) -> Text {
+  match event {
+    :round_began => "\n=== Round {game.round_number} of {game.round_count()} ==="
+    :slid(seat, tint, direction, distance) => {
+      "\n{name_at(game, seat)} slides {tint.name} {direction.name} {distance}."
+    }
+    :passed(seat) => "{name_at(game, seat)} passes."
+    :ran_out_of_time(seat) => "{name_at(game, seat)} runs out of time."
+    :guessed_right(seat, points) => "{name_at(game, seat)} names the picture, for {points} points!"
+    :guessed_wrong(seat) => {
+      left = game.round.guesses_left(seat).with_noun("guess", "guesses")
+      "{name_at(game, seat)} guesses wrong, and has {left} left."
+    }
+    :folded(seat) => "{name_at(game, seat)} folds."
+    :last_call_ended => "Time is up."
+  }
+}
+
+pub table refusal(reason: round.Refusal) -> Str {
+  :not_your_turn   => "It isn't your turn, but you can guess at any time."
+  :no_turns_left   => "No turns are left. You can guess or fold."
+  :not_guessing    => "You're done with this picture. Wait for the next."
+  :already_guessed => "You've tried that one already, so it's free."
+}
+
+pub fn past_the_edge(room: Int) -> Text {
+  if room == 0 { return "That pane is already at that edge." }
+  "That pane can only go {room.with_noun("square", "squares")} that way."
 }
 
 // The board as one player sees it, and what else only they may know.
@@ -31,6 +58,25 @@ pub fn prompt(game: Game, listener: Seat) -> Text {
     }
     :last_call => "{prize} No turns are left: guess or fold before time runs out."
     :between_rounds => "The next round begins shortly."
-    :over => "Type start to play again."
+    :over => "Game over: {outcome(game.leaders())}. Type start to play again."
   }
+}
+
+fn outcome(leaders: [Text]) -> Text {
+  if leaders is [winner] { "{winner} wins" } else { "{leaders.join(" and ")} share the win" }
+}
+
+// The end of a round, when nothing is secret any more.
+pub fn unveiling(game: Game, solution: Solution) -> Text {
+  var lines: List<Text> = ["\nIt was the {solution.title}!", screen.draw_picture(solution.picture)]
+  for seat, contestant in game.contestants {
+    earned = if game.round.standing(seat) is :solved(points) { points } else { 0 }
+    lens = game.round.lens(seat).name()
+    status = if contestant.has_left { ", and has left" } else { "" }
+    lines.push(
+      "{contestant.name} ({lens} lens) earned {earned}, for {contestant.score} in all{status}."
+    )
+  }
+
+  lines.join("\n")
 }
