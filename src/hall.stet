@@ -7,6 +7,7 @@ import ./command { Name, Request }
 import ./room { Outbox, Room }
 
 const output_added = tasks.Notify.new()
+const tick_interval = 250ms
 
 pub shared port Shared = SharedState<Hall>
 pub type Hall { turn_time: Duration, rooms: Table<Text, Room> = Table() }
@@ -50,6 +51,26 @@ pub fn Place.ask(self, request: Request) {
 // Only the player's own task calls this, so there's nobody to wake.
 pub fn Place.tell(self, line: Str) {
   shared_state.change(Shared, (hall, _) => hall.rooms.at_to_edit(@table).tell(@player, line))
+}
+
+// Moves on each game whose deadline has passed, until the server stops.
+pub fn keep_time() {
+  while tasks.sleep(tick_interval) is :woke {
+    now = Clock.monotonic()
+    due = shared_state.read(Shared, hall => hall.rooms.keys_where((_, room) => room.is_due(now)))
+    for table in due {
+      // A panic here would otherwise end every game.
+      tasks.isolated(() => tick(table)) catch why { Log.line("table {table} is stuck: {why}") }
+    }
+  }
+}
+
+fn tick(table: Str) {
+  shared_state.change(Shared, (hall, tx) => {
+    edit room = hall.rooms.get_to_edit(table) else return  // Its players may have just left.
+    room.tick(Clock.monotonic())
+    tx.wake_all(output_at(table))
+  })
 }
 
 fn output_at(table: Str) -> tasks.Notify { output_added.derive_from_text(table) }

@@ -27,6 +27,7 @@ fn main() {
       port => Console.line("listening on {address.line_with_port(port)}"),
       talk.handle_connection,
       talk.send_goodbye,
+      background: hall.keep_time,
     )
     if not has_listened { tasks.quit(1) }
   }

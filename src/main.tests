@@ -1,7 +1,7 @@
 // These tests run the real main on a simulated network and clock, so a wait takes no time and a
 // race can be repeated.
 import tasks
-import server/scenarios { checkpoint, close, send_sigterm, write_bytes }
+import server/scenarios { checkpoint, close, send_sigterm, wait, write_bytes }
 import ./gallery
 
 fn with_server(scenario: fn()) {
@@ -214,5 +214,52 @@ test "the last player at a table wins, and can start again" with scenarios {
 
     seat(["dee"])
     expect send("dee", "start\n").ends_with("Turn 1 of 24: bob's move.\n")
+  })
+}
+
+test "a quiet player loses the turn, and a quiet round ends" with scenarios {
+  with_server(() => {
+    start(["ann", "bob"])
+    wait(43s)
+    expect receive("bob") == ""
+    wait(2s)
+    expect receive("bob")
+      == "ann runs out of time.\nThe picture is worth 97. Turn 2 of 24: YOUR move.\n"
+
+    for turn in 1..24 { _ = send(["ann", "bob"][turn % 2], "pass\n") }
+    expect receive("ann").ends_with("28. No turns are left: guess or fold before time runs out.\n")
+    expect send("ann", "pass\n") == "No turns are left. You can guess or fold.\n"
+    wait(45s)
+    expect receive("ann").starts_with("Time is up.\n\nIt was the ")
+    wait(10s)
+    expect receive("ann").ends_with("The picture is worth 100. Turn 1 of 24: bob's move.\n")
+  })
+}
+
+test "four players play a whole game" with scenarios {
+  with_server(() => {
+    players = ["ann", "bob", "cy", "dee"]
+    start(players)
+    for opener in players {
+      expect send(opener, "green right 12\n").contains("{opener} slides green right 12.")
+      answer = study(opener)[0]
+      for player in players.reversed() { _ = send(player, "guess {answer}\n") }
+      wait(11s)
+    }
+
+    ending = receive("bob")
+    expect ending.contains("earned 82, for 328 in all.\nbob (")
+    expect ending.ends_with("for 388 in all.\nGame over: dee wins. Type start to play again.\n")
+  })
+}
+
+test "leaving between rounds doesn't unveil the picture again" with scenarios {
+  with_server(() => {
+    start(["ann", "bob"])
+    for player in ["ann", "bob"] { _ = send(player, "fold\n") }
+    close("ann")
+    expect receive("bob") == "ann has left.\nGame over: bob wins. Type start to play again.\n"
+    wait(1m)
+    expect receive("bob") == ""
   })
 }

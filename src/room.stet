@@ -87,6 +87,13 @@ fn Room.play(edit self, name: Str, move: Move, now: MonotonicTime) {
   @announce(event)
 }
 
+pub fn Room.is_due(self, now: MonotonicTime) -> Bool { @game?.is_due(now) else false }
+
+pub fn Room.tick(edit self, now: MonotonicTime) {
+  edit game = @game else return
+  if game.tick(now) is some(event) { @announce(event) }
+}
+
 fn Room.announce(edit self, event: Event) {
   @tell_each((game, _) => wording.news(game, event))
   if event is :round_began | :slid(_, _, _, _) { @tell_each(wording.board_for) }
