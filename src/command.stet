@@ -21,6 +21,8 @@ pub type Request = start | look | play(Move)
 pub type Command =
   | join(player: Name, table: Name)
   | ask(Request)
+  | help
+  | pictures
   | quit
   | blank
   | mistake(advice: Text)
@@ -39,10 +41,12 @@ pub fn parse(line: [u8]) -> Command {
     ["fold"] => :ask(:play(:fold))
     ["guess", word] => parse_guess(word)
     ["guess", ..] => :mistake("Type: guess WORD")
+    ["help"] => :help
+    ["pictures"] => :pictures
     ["quit"] => :quit
     ["slide", ..] => parse_slide(words[1..]) else :mistake(slide_advice)
     [tint, ..] if parse_tint(tint) is not none => parse_slide(words) else :mistake(slide_advice)
-    else => :mistake("That isn't a command.")
+    else => :mistake("That isn't a command. Type help to list them.")
   }
 }
 
@@ -53,7 +57,8 @@ fn parse_join(player: Str, table: Str) -> Command {
 
 // A word that names no picture is refused here, so a spelling mistake never costs a guess.
 fn parse_guess(word: Str) -> Command {
-  title = gallery.title_for(word) else return :mistake("No picture has that name, so it's free.")
+  title = gallery.title_for(word)
+    else return :mistake("No picture has that name, so it's free. Type pictures to list them.")
   :ask(:play(:guess(title)))
 }
 

@@ -164,7 +164,8 @@ test "guesses, lenses and the answer are secret until the round ends" with scena
   with_server(() => {
     start(["ann", "bob"])
     titles = study("ann")
-    expect send("ann", "guess blancmange\n") == "No picture has that name, so it's free.\n"
+    expect send("ann", "guess blancmange\n")
+      == "No picture has that name, so it's free. Type pictures to list them.\n"
     _ = send("ann", "guess {titles[1]}\n")
     expect send("ann", "guess {titles[1]}\n") == "You've tried that one already, so it's free.\n"
     _ = send("ann", "guess {titles[0]}\n")
@@ -261,5 +262,15 @@ test "leaving between rounds doesn't unveil the picture again" with scenarios {
     expect receive("bob") == "ann has left.\nGame over: bob wins. Type start to play again.\n"
     wait(1m)
     expect receive("bob") == ""
+  })
+}
+
+test "help is there before and after sitting down" with scenarios {
+  with_server(() => {
+    _ = receive("ann")
+    answers = send("ann", "help\npictures\n")
+    expect answers.contains("guess WORD") and answers.ends_with("tree, umbrella\n")
+    seat(["ann"])
+    expect send("ann", "help\npictures\n") == answers
   })
 }

@@ -5,10 +5,10 @@ import tasks
 import server/listener { Connection }
 import ./command
 import ./hall { Place }
+import ./help
 
 const max_line_size = 256
 const seated_idle_timeout = 1h  // Someone who has named the picture may only watch for a while.
-const welcome = "THROUGH COLORED PANES\nType: join NAME, or join NAME TABLE\n"
 
 pub const options: listener.Options = listener.Options {
   idle_timeout: 5m,
@@ -19,7 +19,7 @@ pub const options: listener.Options = listener.Options {
 }
 
 pub fn handle_connection(edit connection: Connection) {
-  connection.send(welcome)
+  connection.send(help.welcome)
   if find_place(edit connection) is some(place) { play(edit connection, place) }
 }
 
@@ -29,7 +29,7 @@ fn find_place(edit connection: Connection) -> Place? {
   loop {
     connection.mark_idle()
     line = connection.read_line(max_line_size)
-    advice: Text = match command.parse(line) {
+    reply: Text = match command.parse(line) {
       :join(player, table) => {
         return hall.join(table, player) catch refusal {
           connection.send("{refusal.advice}\n")
@@ -37,6 +37,8 @@ fn find_place(edit connection: Connection) -> Place? {
         }
       }
       :ask(_) => "Sit down first. Type: join NAME"
+      :help => help.rules
+      :pictures => help.picture_list()
       :mistake(advice) => advice
       :blank => continue
       :quit => {
@@ -45,7 +47,7 @@ fn find_place(edit connection: Connection) -> Place? {
       }
     }
 
-    connection.send("{advice}\n")
+    connection.send("{reply}\n")
   }
 }
 
@@ -63,6 +65,8 @@ fn play(edit connection: Connection, place: Place) {
     match command.parse(line) {
       :join(_, _) => place.tell("You already have a seat.")
       :ask(request) => place.ask(request) catch refusal { place.tell(refusal.advice) }
+      :help => place.tell(help.rules)
+      :pictures => place.tell(help.picture_list())
       :mistake(advice) => place.tell(advice)
       :blank => {}
       :quit => return connection.send("{place.take_outbox().text}Goodbye.\n")
