@@ -3,6 +3,7 @@ import ./color { Primary }
 import ./gallery
 import ./game { Move }
 import ./pane { Direction, Distance }
+import ./screen { Style }
 
 const max_name_size = 16
 const default_table = "main"
@@ -16,7 +17,7 @@ fn is_name(text: Str) -> Bool {
 }
 
 // What a player can ask of the table that they're sitting at.
-pub type Request = start | look | play(Move)
+pub type Request = start | look | use_style(Style) | play(Move)
 
 pub type Command =
   | join(player: Name, table: Name)
@@ -37,6 +38,9 @@ pub fn parse(line: [u8]) -> Command {
     ["join", ..] => :mistake("Type: join NAME, or join NAME TABLE")
     ["start"] => :ask(:start)
     ["look"] => :ask(:look)
+    ["color", "on"] => :ask(:use_style(:ansi))
+    ["color", "off"] => :ask(:use_style(:plain))
+    ["color", ..] => :mistake("Type: color on, or color off")
     ["pass"] => :ask(:play(:pass))
     ["fold"] => :ask(:play(:fold))
     ["guess", word] => parse_guess(word)

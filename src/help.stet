@@ -30,6 +30,7 @@ pub const rules = """
     fold                give up on this picture
     pictures            list what the picture might be
     look                show the board again
+    color on            tint the board, if your terminal can (color off undoes it)
     quit                leave
   """
 

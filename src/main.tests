@@ -274,3 +274,12 @@ test "help is there before and after sitting down" with scenarios {
     expect send("ann", "help\npictures\n") == answers
   })
 }
+
+test "only a player who asks for color is sent any" with scenarios {
+  with_server(() => {
+    start(["ann", "bob"])
+    expect send("ann", "color on\n") == "Color is on.\n"
+    expect send("ann", "red left 1\n").has(27) and not receive("bob").has(27)
+    expect not send("ann", "color off\nlook\n").has(27)
+  })
+}

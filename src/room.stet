@@ -3,6 +3,7 @@ import ./command { Name, Request }
 import ./game { Event, Game, Move }
 import ./pane
 import ./round { Seat, max_players, min_players }
+import ./screen { Style }
 import ./wording
 
 const max_outbox_size = 64 << 10  // A player who falls further behind than this is disconnected.
@@ -16,7 +17,7 @@ fn Outbox.add_line(edit self, line: Str) {
   @text.add(if @is_last { "You fell too far behind. Goodbye.\n" } else { "{line}\n" })
 }
 
-type Member { name: Name, outbox: Outbox = Outbox {} }
+type Member { name: Name, style: Style = :plain, outbox: Outbox = Outbox {} }
 
 pub type Room { turn_time: Duration, members: List<Member> = [], game: Game? = none }
   claim @members.size <= max_players
@@ -58,6 +59,7 @@ pub fn Room.handle(edit self, name: Str, request: Request, now: MonotonicTime, s
   match request {
     :start => @start(now, seed)
     :look => @look(name)
+    :use_style(style) => @use_style(name, style)
     :play(move) => @play(name, move, now)
   }
 }
@@ -72,7 +74,14 @@ fn Room.start(edit self, now: MonotonicTime, seed: u64) {
 fn Room.look(edit self, name: Str) {
   game = @game else fail Refusal.not_started
   seat = game.seat_of(name)
-  @tell(name, "{wording.board_for(game, seat)}\n{wording.prompt(game, seat)}")
+  style = @members[@position_of(name)].style
+  @tell(name, "{wording.board_for(game, seat, style)}\n{wording.prompt(game, seat)}")
+}
+
+fn Room.use_style(edit self, name: Str, style: Style) {
+  position = @position_of(name)
+  @members[position].style = style
+  @tell(name, if style is :ansi { "Color is on." } else { "Color is off." })
 }
 
 fn Room.play(edit self, name: Str, move: Move, now: MonotonicTime) {
@@ -95,7 +104,7 @@ pub fn Room.tick(edit self, now: MonotonicTime) {
 }
 
 fn Room.announce(edit self, event: Event) {
-  @tell_each((game, _) => wording.news(game, event))
+  @tell_each((game, _, _) => wording.news(game, event))
   if event is :round_began | :slid(_, _, _, _) { @tell_each(wording.board_for) }
   @unveil_if_over()
   @prompt_everyone()
@@ -103,20 +112,20 @@ fn Room.announce(edit self, event: Event) {
 
 fn Room.unveil_if_over(edit self) {
   solution = @game?.round.solution() else return
-  @tell_each((game, _) => wording.unveiling(game, solution))
+  @tell_each((game, _, style) => wording.unveiling(game, solution, style))
 }
 
 // Says what the game is waiting for, and clears it away if it's over.
 fn Room.prompt_everyone(edit self) {
-  @tell_each(wording.prompt)
+  @tell_each((game, seat, _) => wording.prompt(game, seat))
   if @game?.stage() == :over { @game = none }
 }
 
 // Tells each player what's meant for their own seat.
-fn Room.tell_each(edit self, text_for: fn(Game, Seat) -> Text) {
+fn Room.tell_each(edit self, text_for: fn(Game, Seat, Style) -> Text) {
   game = @game else panic("only a game has seats")
   for edit member in @members {
-    member.outbox.add_line(text_for(game, game.seat_of(member.name)))
+    member.outbox.add_line(text_for(game, game.seat_of(member.name), member.style))
   }
 }
 

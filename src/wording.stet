@@ -1,7 +1,7 @@
 // What players are told about a game.
 import ./game { Event, Game }
 import ./round { Seat, Solution }
-import ./screen
+import ./screen { Style }
 
 fn name_at(game: Game, seat: Seat) -> Str { game.contestants[seat].name }
 
@@ -37,15 +37,16 @@ pub fn past_the_edge(room: Int) -> Text {
 }
 
 // The board as one player sees it, and what else only they may know.
-pub fn board_for(game: Game, seat: Seat) -> Text {
+pub fn board_for(game: Game, seat: Seat, style: Style) -> Text {
   standing = match game.round.standing(seat) {
     :guessing => "You have {game.round.guesses_left(seat).with_noun("guess", "guesses")} left."
     :solved(_) => "You've named this picture."
     :out => "You're out of this round."
   }
 
-  drawing = screen.draw_view(game.round.view(seat), game.round.panes)
-  "{drawing}\nYour lens is {game.round.lens(seat).name()}. {standing}"
+  lens = game.round.lens(seat)
+  drawing = screen.draw_view(game.round.view(seat), game.round.panes, lens, style)
+  "{drawing}\nYour lens is {lens.name()}. {standing}"
 }
 
 // What the game is waiting for.
@@ -67,8 +68,11 @@ fn outcome(leaders: [Text]) -> Text {
 }
 
 // The end of a round, when nothing is secret any more.
-pub fn unveiling(game: Game, solution: Solution) -> Text {
-  var lines: List<Text> = ["\nIt was the {solution.title}!", screen.draw_picture(solution.picture)]
+pub fn unveiling(game: Game, solution: Solution, style: Style) -> Text {
+  var lines: List<Text> = [
+    "\nIt was the {solution.title}!",
+    screen.draw_picture(solution.picture, style),
+  ]
   for seat, contestant in game.contestants {
     earned = if game.round.standing(seat) is :solved(points) { points } else { 0 }
     lens = game.round.lens(seat).name()
