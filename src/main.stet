@@ -11,7 +11,7 @@ import ./talk
 
 data Options is cli.Cli {
   listen: net.Address,        // where players connect
-  turn_time: TurnTime = 45s,  // how long a player has to move, from 1s to 1h
+  turn_time: TurnTime = 45s,  // how long a player has to move
 }
 
 type TurnTime = Duration where 1s <= it <= 1h

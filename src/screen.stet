@@ -1,6 +1,5 @@
 // Draws the board. Bars above it and beside it show where the panes are, so that nothing but marks
 // is drawn inside the frame.
-import arrays
 import ./board { Board, View }
 import ./color { Color, Primary }
 import ./pane { Pane, board_width }
@@ -63,8 +62,9 @@ fn ink(tint: Color) -> Pen {
 
 // The palette has six levels of each primary. Those in `tint` get `high`, and the others `low`.
 fn shade(tint: Color, high: Int, low: Int) -> Int {
-  [red, green, blue] =
-    arrays.map([tint.red, tint.green, tint.blue], has => if has { high } else { low })
+  red = if tint.red { high } else { low }
+  green = if tint.green { high } else { low }
+  blue = if tint.blue { high } else { low }
   16 + 36 * red + 6 * green + blue
 }
 
