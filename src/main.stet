@@ -25,7 +25,7 @@ fn main() {
       address.port,
       talk.options,
       port => Console.line("listening on {address.line_with_port(port)}"),
-      talk.handle_connection,
+      connection => talk.handle_connection(edit connection, turn_time),
       talk.send_goodbye,
       background: hall.keep_time,
     )

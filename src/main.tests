@@ -283,3 +283,14 @@ test "only a player who asks for color is sent any" with scenarios {
     expect not send("ann", "color off\nlook\n").has(27)
   })
 }
+
+test "a player may wait out a slow round, but can't hold a seat forever" with scenarios {
+  scenarios.run(main, settings: ["--listen", "127.0.0.1:8090", "--turn-time", "1h"], () => {
+    start(["ann", "bob"])
+    _ = send("ann", "fold\n")
+    wait(24h)
+    expect not write_bytes("ann", "", 1s).is_closed()
+    wait(3h)
+    expect receive("ann").ends_with("You've been quiet for too long. Goodbye.\n")
+  })
+}

@@ -6,9 +6,9 @@ import server/listener { Connection }
 import ./command
 import ./hall { Place }
 import ./help
+import ./round
 
 const max_line_size = 256
-const seated_idle_timeout = 1h  // Someone who has named the picture may only watch for a while.
 
 pub const options: listener.Options = listener.Options {
   idle_timeout: 5m,
@@ -18,9 +18,13 @@ pub const options: listener.Options = listener.Options {
   limits: tasks.Limits { cpu: :per_slice(10s), memory: 4 << 20 },
 }
 
-pub fn handle_connection(edit connection: Connection) {
+pub fn handle_connection(edit connection: Connection, turn_time: Duration) {
   connection.send(help.welcome)
-  if find_place(edit connection) is some(place) { play(edit connection, place) }
+  place = find_place(edit connection) else return
+
+  // Someone who names a picture at once has nothing to say for a whole round.
+  connection.idle_timeout = 1h + turn_time * (round.max_turns + 1)
+  play(edit connection, place)
 }
 
 // Returns none if the player quits without sitting down. People make typing mistakes, so a bad
@@ -53,7 +57,6 @@ fn find_place(edit connection: Connection) -> Place? {
 
 // Every reply goes through the outbox, so that none overtakes the news that explains it.
 fn play(edit connection: Connection, place: Place) {
-  connection.idle_timeout = seated_idle_timeout
   loop {
     outbox = place.take_outbox()
     connection.send(outbox.text)
