@@ -40,6 +40,10 @@ pub type Round {
   // The turn never rests with someone who can't take it.
   claim @players[@mover].is_guessing() or not @players.any(player => player.is_guessing())
 
+  // `slide` finds a pane by its tint, and nothing else moves one.
+  claim every position, each in @panes { Int(each.tint) == position }
+  claim every method except [slide] { @panes == old @panes }
+
   // Nobody gets a fourth guess.
   claim every player in @players {
     player.guesses.size <= 3 and if player.is_guessing() { player.guesses.size < 3 }
@@ -139,7 +143,6 @@ pub fn Round.slide(edit self, seat: Seat, tint: Primary, direction: Direction, d
 pub fn Round.pass(edit self, seat: Seat) {
   claim succeeds == ((old self).whose_turn() == seat)
   claim if fails { identical(self, old self) }
-  claim @panes == old @panes
 
   @check_turn(seat)
   @end_turn()
