@@ -15,8 +15,8 @@ pub type Game {
   pub readonly round: Round,
   pub readonly round_number: Int = 1,
   pub readonly turn_time: Duration,
-  deadline: MonotonicTime,  // when the game moves on by itself
-  pictures: List<Picture>,  // one for each round
+  deadline: MonotonicTime,          // when the game moves on by itself
+  pictures: Frozen<List<Picture>>,  // one for each round
   rng: Rng,
 }
 
@@ -52,7 +52,7 @@ pub fn Game.new(names: [Text], turn_time: Duration, now: MonotonicTime, seed: u6
     round: first_round,
     turn_time,
     deadline: now + turn_time,
-    pictures,
+    pictures: Frozen.of(pictures),
     rng,
   }
 }

@@ -28,7 +28,7 @@ fn Player.is_guessing(self) -> Bool { @standing is :guessing }
 
 pub type Round {
   title: Text,
-  puzzle: Puzzle,
+  puzzle: Frozen<Puzzle>,  // Every change to a table copies its round, but not this.
   pub readonly panes: [Pane; 3],
   players: List<Player>,
   mover: Seat,
@@ -70,7 +70,7 @@ pub fn deal(picture: Picture, count: PlayerCount, opener: Seat, edit rng: Rng) -
   lenses = deal_lenses(count, opener, edit rng)
   Round {
     title: picture.title,
-    puzzle: scatter.hide(picture, edit rng),
+    puzzle: Frozen.of(scatter.hide(picture, edit rng)),
     panes: [Pane(:red), Pane(:green), Pane(:blue)],
     players: lenses.map(lens => Player { lens }),
     mover: opener,
