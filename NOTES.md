@@ -15,3 +15,18 @@
 5. Nobody slides a pane out of turn or off the board, and a refused command costs me nothing.
 6. Nobody gets more than three guesses at a picture or scores twice for it, and an earlier right answer always earns more than a later one.
 7. A player who goes quiet or leaves can't hold up my game.
+
+## Other rules
+- A name, of a player or a table, is 1 to 16 letters or digits, and case is ignored. There are no accounts, so anyone who knows a table's name can take a free seat there between games.
+- Nobody can join a game that has started, even after losing their connection to it.
+- Players move in the order that they sat down, and the opening turn goes round from one round to the next.
+- Lenses are dealt afresh each round, and shown to everyone when it ends. No picture comes twice in a game.
+- Each round begins with the three panes stacked in the middle. A slide that would cross the edge is refused, and the player keeps the turn.
+- A pass uses up a turn, and so does running out of time. The last call is as long as a turn, and there are 10 seconds between rounds.
+- A player who has named the picture, folded or used three guesses takes no more turns in that round. The round ends when that's true of everyone.
+- A guess is one word. Some pictures have other names too, such as `boat`. A word that names no picture, or a guess that the player has already made, is free.
+- Everyone is told that a guess was right or wrong, but not what it was.
+- A game goes on without a player who leaves, and ends when only one is left. Someone who has left can't win, and equal totals share the win.
+- With `color on`, a square is tinted by the panes and the lens. Marks show their own colors only when the picture is unveiled.
+- A connection is closed if it sends a line of over 256 bytes, or falls 64 KB behind in reading. So is one that's silent for 5 minutes before it sits down, or afterward for an hour more than a round can last.
+- Nothing is saved, so stopping the server ends its games.
