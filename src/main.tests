@@ -294,3 +294,37 @@ test "a player may wait out a slow round, but can't hold a seat forever" with sc
     expect receive("ann").ends_with("You've been quiet for too long. Goodbye.\n")
   })
 }
+
+const warning = "Miss your next turn too, and you're out of this round.\n"
+
+test "a silent player is out after two turns, and is dealt in again" with scenarios {
+  with_server(() => {
+    start(["ann", "bob"])
+    answer = study("ann")[0]
+    expect send("ann", "guess {answer}\n").starts_with("ann names the picture, for 100 points!\n")
+    _ = receive("bob")
+
+    wait(45s)
+    expect receive("ann")
+      == "bob runs out of time.\nThe picture is worth 92. Turn 2 of 24: bob's move.\n"
+    expect receive("bob")
+      == "bob runs out of time.\n{warning}The picture is worth 92. Turn 2 of 24: YOUR move.\n"
+
+    wait(45s)
+    unveiling = receive("ann")
+    expect unveiling.starts_with(
+      "bob runs out of time again, and is out of this round.\n\nIt was the {answer}!\n"
+    )
+    expect unveiling.contains(" lens) earned 100, for 100 in all.\nbob (")
+    expect unveiling.ends_with(" lens) earned 0, for 0 in all.\nThe next round begins shortly.\n")
+    expect receive("bob") == unveiling
+
+    wait(10s)
+    expect receive("bob")
+      .ends_with("You have 3 guesses left.\nThe picture is worth 100. Turn 1 of 24: YOUR move.\n")
+    wait(45s)
+    expect receive("bob")
+      == "bob runs out of time.\n{warning}The picture is worth 97. Turn 2 of 24: ann's move.\n"
+    expect send("bob", "look\n").contains("You have 3 guesses left.")
+  })
+}
