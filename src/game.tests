@@ -71,3 +71,47 @@ test "whatever has happened, silence ends the game" (count: PlayerCount, steps: 
   for _ in 0..4 * 26 { _ = game.run_out_clock() }
   expect game.stage() == :over
 }
+
+type TurnCount = Int where 0 <= it <= round.max_turns
+
+fn Game.is_waiting_for(self, seat: Seat) -> Bool {
+  match @stage() {
+    :turn(mover, _) => mover == seat
+    :last_call => @round.standing(seat) is :guessing
+    :between_rounds | :over => false
+  }
+}
+
+// The passes take it deep into a round, and after the steps everyone is silent to the end.
+test "a silence costs the others two turn times at most in a round" (
+  count: PlayerCount,
+  passes: TurnCount,
+  steps: List<Step>,
+) {
+  var game = game_for(count), now = Clock.monotonic(), waited = List.filled(count, 0s)
+  for turn in 0..passes { _ = game.play(turn % count, :pass, now) }
+  for step in steps + List.filled(4 * 26, Step.wait) {
+    elapsed = if step is :wait { game.deadline - now } else { (game.deadline - now) / 2 }
+    now += elapsed
+    for seat in 0..count {
+      if game.is_waiting_for(seat) { waited[seat] += elapsed }
+      expect waited[seat] <= 60s
+    }
+
+    (seat, move) = match step {
+      :move(seat, move) => (seat % count, move)
+      :answer(seat) => (seat % count, game.answer())
+      :leave(seat) => {
+        game.leave(seat % count, now)
+        continue
+      }
+      :wait => {
+        if game.tick(now) == :round_began { waited = List.filled(count, 0s) }
+        continue
+      }
+    }
+
+    _ = game.play(seat, move, now) catch _ { continue }
+    waited[seat] = 0s
+  }
+}
