@@ -14,7 +14,8 @@
 4. Nobody is told my lens, my guesses or the answer while the round is on.
 5. Nobody slides a pane out of turn or off the board, and a refused command costs me nothing.
 6. Nobody gets more than three guesses at a picture or scores twice for it, and an earlier right answer always earns more than a later one.
-7. A player who goes quiet or leaves can't hold up my game.
+7. A player who sends nothing costs me two turn times at most in a round, and one who leaves can't hold up my game.
+8. I'm never put out for silence unless I was warned and then missed my next turn too, with no slide, pass or guess accepted in between.
 
 ## Other rules
 - A name, of a player or a table, is 1 to 16 letters or digits, and case is ignored. There are no accounts, so anyone who knows a table's name can take a free seat there between games.
@@ -23,7 +24,8 @@
 - Lenses are dealt afresh each round, and shown to everyone when it ends. No picture comes twice in a game.
 - Each round begins with the three panes stacked in the middle. A slide that would cross the edge is refused, and the player keeps the turn.
 - A pass uses up a turn, and so does running out of time. The last call is as long as a turn, and there are 10 seconds between rounds.
-- A player who has named the picture, folded or used three guesses takes no more turns in that round. The round ends when that's true of everyone.
+- Everyone is told of a missed turn, but only the player who missed it is warned. The second miss uses up a turn like the first.
+- A player who has named the picture, folded, used three guesses or been put out for silence takes no more turns in that round. The round ends when that's true of everyone.
 - A guess is one word. Some pictures have other names too, such as `boat`. A word that names no picture, or a guess that the player has already made, is free.
 - Everyone is told that a guess was right or wrong, but not what it was.
 - A game goes on without a player who leaves, and ends when only one is left. Someone who has left can't win, and equal totals share the win.

@@ -3,7 +3,7 @@ import random { Rng }
 import ./color { Primary }
 import ./gallery { Picture }
 import ./pane { Direction, Distance }
-import ./round { PlayerCount, Round, Seat }
+import ./round { Penalty, PlayerCount, Round, Seat }
 
 // Time to look at the answer. It also keeps a late guess from being spent on the next picture.
 pub const break_time = 10s
@@ -30,7 +30,7 @@ pub type Event =
   | round_began
   | slid(Seat, tint: Primary, Direction, Distance)
   | passed(Seat)
-  | ran_out_of_time(Seat)
+  | ran_out_of_time(Seat, Penalty)
   | guessed_right(Seat, points: Int)
   | guessed_wrong(Seat)
   | folded(Seat)
@@ -139,10 +139,7 @@ pub fn Game.tick(edit self, now: MonotonicTime) -> Event? {
   if not @is_due(now) { return none }
   before = @stage()
   event: Event = match before {
-    :turn(seat, _) => {
-      @round.pass(seat) catch _ { panic("a player can always pass on their turn") }
-      :ran_out_of_time(seat)
-    }
+    :turn(seat, _) => :ran_out_of_time(seat, @round.miss_turn(seat))
     :last_call => {
       @end_round()
       :last_call_ended

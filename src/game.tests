@@ -29,12 +29,12 @@ test "a turn ends at its deadline, whatever is guessed meanwhile" {
   expect game.play(0, :guess("nothing"), start + 10s) == :guessed_wrong(0)
   expect game.play(2, game.answer(), start + 20s) == :guessed_right(2, 100)
   expect game.tick(start + 29s) is none
-  expect game.tick(start + 30s) == :ran_out_of_time(0)
+  expect game.tick(start + 30s) == :ran_out_of_time(0, :warned)
 
   // The next player gets a whole turn, even if it comes early.
   expect game.play(1, :fold, start + 50s) == :folded(1)
   expect game.tick(start + 79s) is none
-  expect game.tick(start + 80s) == :ran_out_of_time(0)
+  expect game.tick(start + 80s) == :ran_out_of_time(0, :put_out)
 }
 
 test "the game goes on without a player who leaves, but not with just one" {

@@ -288,7 +288,13 @@ test "a player may wait out a slow round, but can't hold a seat forever" with sc
   scenarios.run(main, settings: ["--listen", "127.0.0.1:8090", "--turn-time", "1h"], () => {
     start(["ann", "bob"])
     _ = send("ann", "fold\n")
-    wait(24h)
+    _ = receive("bob")
+    for _ in 0..24 {
+      wait(59m)
+      expect send("bob", "pass\n").starts_with("bob passes.\n")
+    }
+
+    wait(24m)
     expect not write_bytes("ann", "", 1s).is_closed()
     wait(3h)
     expect receive("ann").ends_with("You've been quiet for too long. Goodbye.\n")

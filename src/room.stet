@@ -104,7 +104,7 @@ pub fn Room.tick(edit self, now: MonotonicTime) {
 }
 
 fn Room.announce(edit self, event: Event) {
-  @tell_each((game, _, _) => wording.news(game, event))
+  @tell_each((game, seat, _) => wording.news(game, event, seat))
   if event is :round_began | :slid(_, _, _, _) { @tell_each(wording.board_for) }
   @unveil_if_over()
   @prompt_everyone()

@@ -22,7 +22,12 @@ pub type Seat = Int where 0 <= it < max_players
 
 pub type Standing = guessing | solved(points: Int) | out
 
-type Player { lens: Color, standing: Standing = :guessing, guesses: List<Text> = [] }
+type Player {
+  lens: Color,
+  standing: Standing = :guessing,
+  guesses: List<Text> = [],
+  is_warned: Bool = false,  // They missed a turn, and haven't slid, passed or guessed since.
+}
 
 fn Player.is_guessing(self) -> Bool { @standing is :guessing }
 
@@ -137,6 +142,7 @@ pub fn Round.slide(edit self, seat: Seat, tint: Primary, direction: Direction, d
 
   @check_turn(seat)
   @panes[Int(tint)].slide(direction, distance)
+  @players[seat].is_warned = false
   @end_turn()
 }
 
@@ -145,7 +151,24 @@ pub fn Round.pass(edit self, seat: Seat) {
   claim if fails { identical(self, old self) }
 
   @check_turn(seat)
+  @players[seat].is_warned = false
   @end_turn()
+}
+
+pub type Penalty = warned | put_out
+
+// Uses up the turn of a player who has run out of time.
+pub fn Round.miss_turn(edit self, seat: Seat) -> Penalty {
+  require @whose_turn() == seat
+
+  @end_turn()
+  if @players[seat].is_warned {
+    @drop_out(seat)
+    return :put_out
+  }
+
+  @players[seat].is_warned = true
+  :warned
 }
 
 pub type Verdict = right(points: Int) | wrong
@@ -175,6 +198,7 @@ pub fn Round.guess(edit self, seat: Seat, title: Str) -> Verdict {
   verdict: Verdict = if title == @title { :right(@prize()) } else { :wrong }
   edit guesser = @players[seat]
   guesser.guesses.push(title)
+  guesser.is_warned = false
   guesser.standing = match verdict {
     :right(points) => :solved(points)
     :wrong => if guesser.guesses.size < max_guesses { :guessing } else { :out }

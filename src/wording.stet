@@ -3,17 +3,25 @@ import ./game { Event, Game }
 import ./round { Seat, Solution }
 import ./screen { Style }
 
+const warning = "Miss your next turn too, and you're out of this round."
+
 fn name_at(game: Game, seat: Seat) -> Str { game.contestants[seat].name }
 
-// The news of something that has just happened, which is the same for everyone.
-pub fn news(game: Game, event: Event) -> Text {
+// The news of something that has just happened. It's the same for everyone, except for a warning.
+pub fn news(game: Game, event: Event, listener: Seat) -> Text {
   match event {
     :round_began => "\n=== Round {game.round_number} of {game.round_count()} ==="
     :slid(seat, tint, direction, distance) => {
       "\n{name_at(game, seat)} slides {tint.name} {direction.name} {distance}."
     }
     :passed(seat) => "{name_at(game, seat)} passes."
-    :ran_out_of_time(seat) => "{name_at(game, seat)} runs out of time."
+    :ran_out_of_time(seat, :warned) => {
+      line = "{name_at(game, seat)} runs out of time."
+      if seat == listener { "{line}\n{warning}" } else { line }
+    }
+    :ran_out_of_time(seat, :put_out) => {
+      "{name_at(game, seat)} runs out of time again, and is out of this round."
+    }
     :guessed_right(seat, points) => "{name_at(game, seat)} names the picture, for {points} points!"
     :guessed_wrong(seat) => {
       left = game.round.guesses_left(seat).with_noun("guess", "guesses")
