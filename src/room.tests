@@ -43,3 +43,41 @@ test "no order of comings, goings and commands breaks a table" (steps: List<Step
     }
   }
 }
+
+// Whether a player was warned is judged by what they read, and not by what the round remembers.
+test "a player is put out just when they miss the turn after a warning" (steps: List<Step>) {
+  names: List<Name> = ["ann", "bob", "cy", "dee"]
+  var room = Room(30s), now = Clock.monotonic(), is_warned = [false; 4]
+  for name in names { room.join(name) }
+  room.handle("ann", :start, now, 1)
+  for name in names { _ = room.take_outbox(name) }
+  for step in steps.flat_map(step => [step, Step.wait]) {
+    stage = room.game?.stage() else return
+    match step {
+      :leave(seat) if room.names().has(names[seat]) => room.leave(names[seat], now)
+      :ask(seat, request) if room.names().has(names[seat]) => {
+        room.handle(names[seat], request, now, 2) catch _ {}
+      }
+      :join(_) | :leave(_) | :ask(_, _) => {}
+      :wait => {
+        now += 30s
+        room.tick(now)
+      }
+    }
+
+    for seat, name in names {
+      if not room.names().has(name) { continue }
+      text = room.take_outbox(name).text
+      has_missed = step is :wait and stage is :turn(mover, _) and mover == seat
+      expect text.contains("{name} runs out of time again") == (has_missed and is_warned[seat])
+      expect text.contains("Miss your next turn") == (has_missed and not is_warned[seat])
+      if has_missed and room.game is some(game) {
+        expect game.round.standing(seat) == if is_warned[seat] { :out } else { :guessing }
+      }
+
+      if has_missed { is_warned[seat] = true }
+      clearing: List<Text> = ["=== Round", "{name} slides", "{name} passes", "{name} guesses"]
+      if clearing.any(news => text.contains(news)) { is_warned[seat] = false }
+    }
+  }
+}
