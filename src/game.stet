@@ -136,6 +136,19 @@ pub fn Game.is_due(self, now: MonotonicTime) -> Bool { now >= @deadline }
 
 // Moves the game on, if its players have let the deadline pass.
 pub fn Game.tick(edit self, now: MonotonicTime) -> Event? {
+  // While there are turns, the clock puts out nobody but a warned player whose time is up.
+  claim if (old self).stage() is :turn(mover, _) {
+    every seat in 0..@round.player_count() {
+      @round.standing(seat) == (old @round).standing(seat)
+        or (seat == mover and (old @round).is_warned(seat) and now >= old @deadline)
+    }
+  }
+
+  // Nobody is waited for past the deadline without being warned, or put out if they had been.
+  claim if now >= old @deadline and (old self).stage() is :turn(mover, _) {
+    @round.is_warned(mover) and if (old @round).is_warned(mover) { @round.standing(mover) is :out }
+  }
+
   if not @is_due(now) { return none }
   before = @stage()
   event: Event = match before {

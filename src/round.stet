@@ -67,10 +67,32 @@ pub type Round {
     }
   }
 
+  // Only a missed turn brings a warning.
+  claim every method except [miss_turn] {
+    every seat, was in old @players {
+      if @players[seat].is_warned { was.is_warned }
+    }
+  }
+
+  // Only a slide, a pass or a guess takes one away.
+  claim every method except [slide, pass, guess] {
+    every seat, was in old @players {
+      if was.is_warned { @players[seat].is_warned }
+    }
+  }
+
+// Whether a move left this seat's player unwarned, and everyone else as they were.
+spec fn clears_warning(seat: Seat, before: [Player], after: [Player]) -> Bool {
+  after.size == before.size and every other, was in before {
+    if other == seat { not after[other].is_warned } else { after[other] == was }
+  }
+}
+
 pub type Refusal = not_your_turn | no_turns_left | not_guessing | already_guessed
 
 pub fn deal(picture: Picture, count: PlayerCount, opener: Seat, edit rng: Rng) -> Round {
   require opener < count
+  claim every player in result.players { player.is_guessing() and not player.is_warned }
 
   lenses = deal_lenses(count, opener, edit rng)
   Round {
@@ -98,6 +120,10 @@ fn deal_lenses(count: PlayerCount, opener: Seat, edit rng: Rng) -> List<Color> {
 pub fn Round.lens(self, seat: Seat) -> Color { @players[seat].lens }
 
 pub fn Round.standing(self, seat: Seat) -> Standing { @players[seat].standing }
+
+pub spec fn Round.player_count(self) -> Int { @players.size }
+
+pub spec fn Round.is_warned(self, seat: Seat) -> Bool { @players[seat].is_warned }
 
 pub fn Round.view(self, seat: Seat) -> View {
   claim result == @puzzle.noisy.view(@panes, @players[seat].lens)
@@ -139,6 +165,7 @@ pub fn Round.slide(edit self, seat: Seat, tint: Primary, direction: Direction, d
     == ((old self).whose_turn() == seat
       and distance <= (old @panes)[Int(tint)].room_to_slide(direction))
   claim if fails { identical(self, old self) }
+  claim if succeeds { clears_warning(seat, old @players, @players) }
 
   @check_turn(seat)
   @panes[Int(tint)].slide(direction, distance)
@@ -149,6 +176,7 @@ pub fn Round.slide(edit self, seat: Seat, tint: Primary, direction: Direction, d
 pub fn Round.pass(edit self, seat: Seat) {
   claim succeeds == ((old self).whose_turn() == seat)
   claim if fails { identical(self, old self) }
+  claim if succeeds { clears_warning(seat, old @players, @players) }
 
   @check_turn(seat)
   @players[seat].is_warned = false
@@ -160,6 +188,13 @@ pub type Penalty = warned | put_out
 // Uses up the turn of a player who has run out of time.
 pub fn Round.miss_turn(edit self, seat: Seat) -> Penalty {
   require @whose_turn() == seat
+  claim @turns_taken == old @turns_taken + 1
+  claim result == if (old @players)[seat].is_warned { :put_out } else { :warned }
+  claim @players[seat].is_warned
+  claim @players[seat].standing == if result is :put_out { :out } else { :guessing }
+  claim every other, was in old @players {
+    if other != seat { @players[other] == was }
+  }
 
   @end_turn()
   if @players[seat].is_warned {
@@ -178,6 +213,7 @@ pub fn Round.guess(edit self, seat: Seat, title: Str) -> Verdict {
   spec player = (old @players)[seat]
   claim succeeds == (player.is_guessing() and not player.guesses.has(title))
   claim if fails { identical(self, old self) }
+  claim if succeeds { clears_warning(seat, old @players, @players) }
   claim if succeeds {
     @players[seat].guesses.size == player.guesses.size + 1
       and (result is :right(_)) == (title == @title)
