@@ -6,6 +6,7 @@
 - **Which lens does a fourth player get?** Only three tints pass two of red, green and blue. So that no two seats see alike, at a table of four the player who opens a round gets a red, green or blue lens. Everyone opens one round.
 - **Are players told a mark's color?** Not during a round. It would tell them what every pane would show, and nobody would need to slide one.
 - **Does a guess have to wait for the player's turn?** Here it doesn't, so a rival can use what your move has just shown.
+- **Is closing a quiet connection "putting out for silence"?** Here it isn't, so rule 8 is about rounds, and the limit on a quiet connection, below, gives no warning. With turns of about 15 minutes or more, it can drop someone who named a picture at once before they've missed a turn of the next round.
 
 ## Rules that must always hold
 1. I see a mark exactly when some of its color passes through every pane above it and my lens.
@@ -15,7 +16,7 @@
 5. Nobody slides a pane out of turn or off the board, and a refused command costs me nothing.
 6. Nobody gets more than three guesses at a picture or scores twice for it, and an earlier right answer always earns more than a later one.
 7. A player who sends nothing costs me two turn times at most in a round, and one who leaves can't hold up my game.
-8. I'm never put out for silence unless I was warned and then missed my next turn too, with no slide, pass or guess accepted in between.
+8. I'm never put out of a round for silence unless I was warned and then missed my next turn too, with no slide, pass or guess accepted in between.
 
 ## Other rules
 - A name, of a player or a table, is 1 to 16 letters or digits, and case is ignored. There are no accounts, so anyone who knows a table's name can take a free seat there between games.
@@ -24,7 +25,7 @@
 - Lenses are dealt afresh each round, and shown to everyone when it ends. No picture comes twice in a game.
 - Each round begins with the three panes stacked in the middle. A slide that would cross the edge is refused, and the player keeps the turn.
 - A pass uses up a turn, and so does running out of time. The last call is as long as a turn, and there are 10 seconds between rounds.
-- Everyone is told of a missed turn, but only the player who missed it is warned. The second miss uses up a turn like the first.
+- Everyone is told of a missed turn, but only the player who missed it is warned, even if they have no turn left to miss. The second miss uses up a turn like the first.
 - A player who has named the picture, folded, used three guesses or been put out for silence takes no more turns in that round. The round ends when that's true of everyone.
 - A guess is one word. Some pictures have other names too, such as `boat`. A word that names no picture, or a guess that the player has already made, is free.
 - Everyone is told that a guess was right or wrong, but not what it was.

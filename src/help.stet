@@ -21,6 +21,12 @@ pub const rules = """
 
   A picture is worth {round.opening_prize}, less {round.drop_per_turn} for each turn taken and {round.drop_per_answer} for each right answer.
 
+  Run out of time on two of your turns, with no slide, pass or guess accepted in
+  between, and you're out of that round. You're warned after the first, and you
+  play again in the next round. Looking, a refused move and a free guess don't
+  count. So a silent player costs the others two turn times at most in a round,
+  but a slow one who keeps moving can use every turn.
+
     join NAME [TABLE]   sit down; friends meet by naming the same table
     start               begin a game for the 2 to 4 players at your table
     red left 12         on your turn, slide a pane (r l 12 for short)

@@ -270,6 +270,7 @@ test "help is there before and after sitting down" with scenarios {
     _ = receive("ann")
     answers = send("ann", "help\npictures\n")
     expect answers.contains("guess WORD") and answers.ends_with("tree, umbrella\n")
+    expect answers.contains("Run out of time on two of your turns")
     seat(["ann"])
     expect send("ann", "help\npictures\n") == answers
   })
