@@ -24,7 +24,7 @@
 - Players move in the order that they sat down, and the opening turn goes round from one round to the next.
 - Lenses are dealt afresh each round, and shown to everyone when it ends. No picture comes twice in a game.
 - Each round begins with the three panes stacked in the middle. A slide that would cross the edge is refused, and the player keeps the turn.
-- A pass uses up a turn, and so does running out of time. The last call is as long as a turn, and there are 10 seconds between rounds.
+- A pass uses up a turn, and so does running out of time. The last call is as long as a turn, and there are 10 seconds between rounds. The server notices a deadline up to a quarter of a second late.
 - Everyone is told of a missed turn, but only the player who missed it is warned, even if they have no turn left to miss. The second miss uses up a turn like the first.
 - A player who has named the picture, folded, used three guesses or been put out for silence takes no more turns in that round. The round ends when that's true of everyone.
 - A guess is one word. Some pictures have other names too, such as `boat`. A word that names no picture, or a guess that the player has already made, is free.
