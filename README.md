@@ -60,7 +60,7 @@ If you run out of time on two of your turns in a round, with no slide, pass or g
 - A missed turn is used up. It marks its player as warned, or puts them out if they already were, and until the last call the clock puts out nobody else. Nobody is dealt in warned, and only a player's own accepted slide, pass or guess clears their warning, which it always does.
 
 ## What's only tested
-- Drawing a view as text, in color or not, and sending it to the right player. So is which squares a pane covers.
+- Drawing a view as text, in color or not, and sending it to the right player.
 - That lenses, guesses and the answer stay secret until the round ends.
 - Reading commands, dealing lenses, hiding the picture, the totals over a game and its winner.
 - That a warning is sent to its player alone, and that a silence costs two turn times at most in a round.

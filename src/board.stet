@@ -1,6 +1,6 @@
 // The marks on the board, and which of them a player sees.
 import ./color { Color, Primary }
-import ./pane { Column, Pane, Row, board_height, board_width }
+import ./pane { Column, Pane, Row, board_height, board_width, pane_height, pane_width }
 
 // Any printable ASCII character but a space.
 pub type Glyph = u8 where '!' <= it <= '~'
@@ -15,10 +15,15 @@ pub fn empty() -> Board { Board { rows: [[none; board_width]; board_height] } }
 // All that a player learns of the marks. It has a space wherever they see none.
 pub data View { rows: [[u8; board_width]; board_height] }
 
+// This doesn't call `Pane.covers`, or a slip there would change the rule along with the code.
+spec fn is_above(pane: Pane, column: Int, row: Int) -> Bool {
+  0 <= column - pane.left < pane_width and 0 <= row - pane.top < pane_height
+}
+
 // Whether this part of the light passes every pane above a square, and the lens.
 spec fn gets_through(part: Primary, panes: [Pane], lens: Color, column: Int, row: Int) -> Bool {
   lens.has(part) and every pane in panes {
-    if pane.covers(column, row) { pane.tint == part }
+    if is_above(pane, column, row) { pane.tint == part }
   }
 }
 
