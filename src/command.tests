@@ -17,6 +17,21 @@ expect parse("r r 3") == :ask(:play(:slide(:red, :right, 3)))
 expect parse("guess Boat") == :ask(:play(:guess("sailboat")))
 expect parse("guess saleboat") is :mistake(_)
 
+test "every slide is read as it was typed, in full or by initials" {
+  (tint, color_word) = each((Primary.red, "red"), (Primary.green, "green"), (Primary.blue, "blue"))
+  (direction, way) = each(
+    (Direction.left, "left"),
+    (Direction.right, "right"),
+    (Direction.up, "up"),
+    (Direction.down, "down"),
+  )
+  for distance in 1..=36 {
+    slide: Command = :ask(:play(:slide(tint, direction, distance)))
+    expect parse("{color_word} {way} {distance}") == slide
+    expect parse("slide {color_word[..1]} {way[..1]} {distance}") == slide
+  }
+}
+
 test "a slide that's nearly right gets advice" {
   line = each("red", "slide", "red left", "g sideways 1", "b u 1 2", "slide pink up 1")
   expect parse(line) == :mistake(slide_advice)

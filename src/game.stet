@@ -84,6 +84,27 @@ pub fn Game.play(edit self, seat: Seat, move: Move, now: MonotonicTime) -> Event
   // A refused move costs nothing, and buys no time.
   claim if fails { identical(self, old self) }
 
+  // Nobody slides or passes out of turn, and nobody is refused a move that the rules allow.
+  spec has_turn = (old self).stage() is :turn(mover, _) and mover == seat
+  claim succeeds == match move {
+    :slide(tint, direction, distance) => {
+      has_turn and distance <= (old @round).panes[Int(tint)].room_to_slide(direction)
+    }
+    :pass => has_turn
+    :guess(title) => {
+      (old @round).standing(seat) is :guessing and not (old @round).has_tried(seat, title)
+    }
+    :fold => (old @round).standing(seat) is :guessing
+  }
+
+  // The panes do what the player asked, and that's what everyone is told.
+  claim if succeeds and move is :slide(tint, direction, distance) {
+    round.slid_one((old @round).panes, @round.panes, tint, direction, distance)
+      and result == :slid(seat, tint, direction, distance)
+  }
+
+  claim if move is not :slide(_, _, _) { @round.panes == (old @round).panes }
+
   // Only a right answer changes a score, and only that of the player who gave it.
   claim if succeeds {
     every other, was in old @contestants {

@@ -48,6 +48,17 @@ pub fn Pane.room_to_slide(self, direction: Direction) -> Int {
   }
 }
 
+// Whether this is the pane `was`, that many squares further on. It doesn't use Direction's columns,
+// so that a slip in them can't go unnoticed.
+pub spec fn Pane.has_slid_from(self, was: Pane, direction: Direction, distance: Int) -> Bool {
+  @tint == was.tint and match direction {
+    :left => @left == was.left - distance and @top == was.top
+    :right => @left == was.left + distance and @top == was.top
+    :up => @left == was.left and @top == was.top - distance
+    :down => @left == was.left and @top == was.top + distance
+  }
+}
+
 pub data PastTheEdge { room: Int }
 
 pub fn Pane.slide(edit self, direction: Direction, distance: Distance) fails PastTheEdge {
@@ -56,6 +67,7 @@ pub fn Pane.slide(edit self, direction: Direction, distance: Distance) fails Pas
   claim succeeds
     == (0 <= left <= board_width - pane_width and 0 <= top <= board_height - pane_height)
   claim if succeeds { @left == left and @top == top and @tint == old @tint }
+  claim if succeeds { @has_slid_from(old self, direction, distance) }
   claim if fails { self == old self }
 
   room = @room_to_slide(direction)

@@ -88,6 +88,23 @@ spec fn clears_warning(seat: Seat, before: [Player], after: [Player]) -> Bool {
   }
 }
 
+// Whether the pane with this tint has slid just so far, and the others have stayed where they were.
+pub spec fn slid_one(
+  before: [Pane; 3],
+  after: [Pane; 3],
+  tint: Primary,
+  direction: Direction,
+  distance: Int,
+) -> Bool {
+  every position, was in before {
+    if was.tint == tint {
+      after[position].has_slid_from(was, direction, distance)
+    } else {
+      after[position] == was
+    }
+  }
+}
+
 pub type Refusal = not_your_turn | no_turns_left | not_guessing | already_guessed
 
 pub fn deal(picture: Picture, count: PlayerCount, opener: Seat, edit rng: Rng) -> Round {
@@ -124,6 +141,10 @@ pub fn Round.standing(self, seat: Seat) -> Standing { @players[seat].standing }
 pub spec fn Round.player_count(self) -> Int { @players.size }
 
 pub spec fn Round.is_warned(self, seat: Seat) -> Bool { @players[seat].is_warned }
+
+pub spec fn Round.has_tried(self, seat: Seat, title: Str) -> Bool {
+  @players[seat].guesses.has(title)
+}
 
 pub fn Round.view(self, seat: Seat) -> View {
   claim result == @puzzle.noisy.view(@panes, @players[seat].lens)
@@ -165,6 +186,7 @@ pub fn Round.slide(edit self, seat: Seat, tint: Primary, direction: Direction, d
     == ((old self).whose_turn() == seat
       and distance <= (old @panes)[Int(tint)].room_to_slide(direction))
   claim if fails { identical(self, old self) }
+  claim if succeeds { slid_one(old @panes, @panes, tint, direction, distance) }
   claim if succeeds { clears_warning(seat, old @players, @players) }
 
   @check_turn(seat)
