@@ -45,6 +45,11 @@ pub type Round {
   // The turn never rests with someone who can't take it.
   claim @players[@mover].is_guessing() or not @players.any(player => player.is_guessing())
 
+  // Turns go round the table in order, and a guess or a fold doesn't use one up.
+  claim every method except [slide, pass, miss_turn, end_turn] {
+    @turns_taken == old @turns_taken and is_first_in_line(@mover, old @mover, @players)
+  }
+
   // `slide` finds a pane by its tint, and nothing else moves one.
   claim every position, each in @panes { Int(each.tint) == position }
   claim every method except [slide] { @panes == old @panes }
@@ -81,6 +86,19 @@ pub type Round {
     }
   }
 
+// Whether nobody who's still guessing sits before `mover`, going round the table from `start`.
+spec fn is_first_in_line(mover: Seat, start: Int, players: [Player]) -> Bool {
+  every seat, player in players {
+    is_skipped = if start <= mover { start <= seat < mover } else { seat >= start or seat < mover }
+    if is_skipped { not player.is_guessing() }
+  }
+}
+
+// Whether just one turn has been used since `was`, and the next player in line has the next.
+spec fn Round.is_a_turn_after(self, was: Round) -> Bool {
+  @turns_taken == was.turns_taken + 1 and is_first_in_line(@mover, was.mover + 1, @players)
+}
+
 // Whether a move left this seat's player unwarned, and everyone else as they were.
 spec fn clears_warning(seat: Seat, before: [Player], after: [Player]) -> Bool {
   after.size == before.size and every other, was in before {
@@ -109,6 +127,7 @@ pub type Refusal = not_your_turn | no_turns_left | not_guessing | already_guesse
 
 pub fn deal(picture: Picture, count: PlayerCount, opener: Seat, edit rng: Rng) -> Round {
   require opener < count
+  claim result.whose_turn() == opener and result.turns_taken == 0
   claim every player in result.players { player.is_guessing() and not player.is_warned }
 
   lenses = deal_lenses(count, opener, edit rng)
@@ -176,7 +195,7 @@ pub fn Round.is_over(self) -> Bool { not @players.any(player => player.is_guessi
 // This is none once the turns have run out, or the round is over.
 pub fn Round.whose_turn(self) -> Seat? {
   claim (result is none) == (@turns_taken == max_turns or @is_over())
-  claim if result is some(seat) { @players[seat].is_guessing() }
+  claim if result is some(seat) { seat == @mover and @players[seat].is_guessing() }
 
   if @turns_taken < max_turns and not @is_over() { @mover } else { none }
 }
@@ -188,6 +207,7 @@ pub fn Round.slide(edit self, seat: Seat, tint: Primary, direction: Direction, d
   claim if fails { identical(self, old self) }
   claim if succeeds { slid_one(old @panes, @panes, tint, direction, distance) }
   claim if succeeds { clears_warning(seat, old @players, @players) }
+  claim if succeeds { @is_a_turn_after(old self) }
 
   @check_turn(seat)
   @panes[Int(tint)].slide(direction, distance)
@@ -199,6 +219,7 @@ pub fn Round.pass(edit self, seat: Seat) {
   claim succeeds == ((old self).whose_turn() == seat)
   claim if fails { identical(self, old self) }
   claim if succeeds { clears_warning(seat, old @players, @players) }
+  claim if succeeds { @is_a_turn_after(old self) }
 
   @check_turn(seat)
   @players[seat].is_warned = false
@@ -210,7 +231,7 @@ pub type Penalty = warned | put_out
 // Uses up the turn of a player who has run out of time.
 pub fn Round.miss_turn(edit self, seat: Seat) -> Penalty {
   require @whose_turn() == seat
-  claim @turns_taken == old @turns_taken + 1
+  claim @is_a_turn_after(old self)
   claim result == if (old @players)[seat].is_warned { :put_out } else { :warned }
   claim @players[seat].is_warned
   claim @players[seat].standing == if result is :put_out { :out } else { :guessing }
@@ -297,6 +318,11 @@ fn Round.check_turn(self, seat: Seat) {
 fn Round.end_turn(edit self) {
   require @turns_taken < max_turns
 
+  // Nobody gets two turns running while a rival is waiting for one.
+  claim if @mover == old @mover {
+    every seat, player in @players { seat == @mover or not player.is_guessing() }
+  }
+
   @turns_taken += 1
   @mover = mover_from(@players, (@mover + 1) % @players.size)
 }
@@ -307,6 +333,7 @@ fn mover_from(players: [Player], start: Seat) -> Seat {
   require start < players.size <= max_players
   claim result < players.size
   claim players[result].is_guessing() or not players.any(player => player.is_guessing())
+  claim is_first_in_line(result, start, players)
 
   for seat in start..players.size {
     if players[seat].is_guessing() { return seat }
