@@ -15,6 +15,10 @@ pub fn Color.has(self, primary: Primary) -> Bool {
   }
 }
 
+pub spec fn Color.primary_count(self) -> Int {
+  (if @red { 1 } else { 0 }) + (if @green { 1 } else { 0 }) + (if @blue { 1 } else { 0 })
+}
+
 pub fn only(primary: Primary) -> Color {
   claim every other: Primary { result.has(other) == (other == primary) }
 

@@ -54,6 +54,18 @@ pub type Round {
   claim every position, each in @panes { Int(each.tint) == position }
   claim every method except [slide] { @panes == old @panes }
 
+  // No two seats have the same lens.
+  claim every seat, player in @players {
+    every other in 0..seat { @players[other].lens != player.lens }
+  }
+
+  // The answer, the marks and the lenses stay as they were dealt.
+  claim every method {
+    @title == old @title
+      and identical(@puzzle, old @puzzle)
+      and every seat, was in old @players { @players[seat].lens == was.lens }
+  }
+
   // Nobody gets a fourth guess.
   claim every player in @players {
     player.guesses.size <= 3 and if player.is_guessing() { player.guesses.size < 3 }
@@ -127,8 +139,12 @@ pub type Refusal = not_your_turn | no_turns_left | not_guessing | already_guesse
 
 pub fn deal(picture: Picture, count: PlayerCount, opener: Seat, edit rng: Rng) -> Round {
   require opener < count
+  claim result.players.size == count and result.title == picture.title
   claim result.whose_turn() == opener and result.turns_taken == 0
   claim every player in result.players { player.is_guessing() and not player.is_warned }
+  claim every seat, player in result.players {
+    player.lens.primary_count() == if count == 4 and seat == opener { 1 } else { 2 }
+  }
 
   lenses = deal_lenses(count, opener, edit rng)
   Round {
@@ -145,6 +161,10 @@ pub fn deal(picture: Picture, count: PlayerCount, opener: Seat, edit rng: Rng) -
 fn deal_lenses(count: PlayerCount, opener: Seat, edit rng: Rng) -> List<Color> {
   require opener < count
   claim result.size == count
+  claim every seat, lens in result {
+    lens.primary_count() == (if count == 4 and seat == opener { 1 } else { 2 })
+      and every other in 0..seat { result[other] != lens }
+  }
 
   var blocked = [Primary.red, :green, :blue]
   rng.shuffle(edit blocked)
