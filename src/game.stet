@@ -19,6 +19,22 @@ pub type Game {
   pictures: Frozen<List<Picture>>,  // one for each round
   rng: Rng,
 }
+  claim @contestants.size == @round.player_count()
+
+  // Nobody waits for a player who has left, in this round or a later one.
+  claim every seat, contestant in @contestants {
+    if contestant.has_left { @round.standing(seat) is not :guessing }
+  }
+
+  // Everyone keeps their seat, and only leaving takes them out of the game.
+  claim every method {
+    @turn_time == old @turn_time
+      and @contestants.size == (old @contestants).size
+      and every seat, was in old @contestants { @contestants[seat].name == was.name }
+  }
+  claim every method except [leave] {
+    every seat, was in old @contestants { @contestants[seat].has_left == was.has_left }
+  }
 
 // What the game is waiting for. The last call is for guesses, after the turns have run out.
 pub type Stage = turn(seat: Seat, number: Int) | last_call | between_rounds | over
@@ -97,6 +113,11 @@ pub fn Game.play(edit self, seat: Seat, move: Move, now: MonotonicTime) -> Event
     :fold => (old @round).standing(seat) is :guessing
   }
 
+  // A move never puts a rival out, or touches their warning.
+  claim every other in 0..@contestants.size {
+    other == seat or @round.has_same_player((old @round), other)
+  }
+
   // The panes do what the player asked, and that's what everyone is told.
   claim if succeeds and move is :slide(tint, direction, distance) {
     round.slid_one((old @round).panes, @round.panes, tint, direction, distance)
@@ -146,6 +167,19 @@ fn Game.apply(edit self, seat: Seat, move: Move) -> Event {
 
 // If only one player is left after this, the game is over.
 pub fn Game.leave(edit self, seat: Seat, now: MonotonicTime) {
+  claim every other, was in old @contestants {
+    @contestants[other].has_left == (was.has_left or other == seat)
+      and @contestants[other].score == was.score
+  }
+
+  claim if @contestants.count(each => not each.has_left) < 2 {
+    @stage() is :over
+  } else {
+    every other in 0..@contestants.size {
+      other == seat or @round.has_same_player(old @round, other)
+    }
+  }
+
   before = @stage()
   @contestants[seat].has_left = true
   @round.drop_out(seat)

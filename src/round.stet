@@ -185,6 +185,10 @@ pub spec fn Round.has_tried(self, seat: Seat, title: Str) -> Bool {
   @players[seat].guesses.has(title)
 }
 
+pub spec fn Round.has_same_player(self, other: Round, seat: Seat) -> Bool {
+  @players[seat] == other.players[seat]
+}
+
 pub fn Round.view(self, seat: Seat) -> View {
   claim result == @puzzle.noisy.view(@panes, @players[seat].lens)
 
