@@ -52,6 +52,51 @@ pub type Event =
   | folded(Seat)
   | last_call_ended
 
+// Whether the others can't go on until this seat acts, or the deadline passes.
+spec fn Game.awaits(self, seat: Seat) -> Bool {
+  match @stage() {
+    :turn(mover, _) => mover == seat
+    :last_call => @round.standing(seat) is :guessing
+    :between_rounds | :over => false
+  }
+}
+
+// How many more times the clock may be started for this seat in this round, if its player sends
+// nothing. A wait that's under way has been counted already.
+spec fn Game.waits_left(self, seat: Seat) -> Int {
+  require seat < @contestants.size
+  claim 0 <= result <= 2
+
+  if @round.standing(seat) is not :guessing or @stage() is :last_call { return 0 }
+  (if @round.is_warned(seat) { 1 } else { 2 }) - (if @awaits(seat) { 1 } else { 0 })
+}
+
+// Whether the step from `was` gave this seat no time for free. If it's awaited now, its old
+// deadline stands, or else it has spent one of its waits on exactly one turn time.
+spec fn Game.gave_no_free_time(self, was: Game, seat: Seat, now: MonotonicTime) -> Bool {
+  require seat < @contestants.size == was.contestants.size
+
+  if @awaits(seat) and not (was.awaits(seat) and @stage() == was.stage()) {
+    @waits_left(seat) < was.waits_left(seat) and @deadline == now + @turn_time
+  } else {
+    @waits_left(seat) <= was.waits_left(seat) and if @awaits(seat) { @deadline == was.deadline }
+  }
+}
+
+// Whether the deadline stands if the stage does, and a new turn or last call has its whole time.
+spec fn Game.kept_time(self, was: Game, now: MonotonicTime) -> Bool {
+  if @stage() == was.stage() {
+    @deadline == was.deadline
+  } else {
+    if @stage() is :turn(_, _) | :last_call { @deadline == now + @turn_time }
+  }
+}
+
+// Whether a round has just been dealt. Its first turn is one of the opener's two waits.
+spec fn Game.began_round_at(self, now: MonotonicTime) -> Bool {
+  @stage() is :turn(opener, 1) and @waits_left(opener) == 1 and @deadline == now + @turn_time
+}
+
 // Everyone opens the same number of rounds.
 fn rounds_for(count: PlayerCount) -> Int {
   if count == 3 { 3 } else { 4 }
@@ -59,6 +104,7 @@ fn rounds_for(count: PlayerCount) -> Int {
 
 pub fn Game.new(names: [Text], turn_time: Duration, now: MonotonicTime, seed: u64) -> Game {
   require round.min_players <= names.size <= round.max_players
+  claim result.turn_time == turn_time and result.began_round_at(now)
 
   var rng = random.new(seed)
   pictures = rng.sample(gallery.pictures, rounds_for(names.size))
@@ -117,6 +163,13 @@ pub fn Game.play(edit self, seat: Seat, move: Move, now: MonotonicTime) -> Event
   claim every other in 0..@contestants.size {
     other == seat or @round.has_same_player((old @round), other)
   }
+
+  // It buys a rival no time, and nor does it cut anyone's turn short.
+  claim every other in 0..@contestants.size {
+    other == seat or @gave_no_free_time(old self, other, now)
+  }
+
+  claim @kept_time(old self, now)
 
   // The panes do what the player asked, and that's what everyone is told.
   claim if succeeds and move is :slide(tint, direction, distance) {
@@ -180,6 +233,9 @@ pub fn Game.leave(edit self, seat: Seat, now: MonotonicTime) {
     }
   }
 
+  claim every other in 0..@contestants.size { @gave_no_free_time(old self, other, now) }
+  claim @kept_time(old self, now)
+
   before = @stage()
   @contestants[seat].has_left = true
   @round.drop_out(seat)
@@ -204,6 +260,21 @@ pub fn Game.tick(edit self, now: MonotonicTime) -> Event? {
     @round.is_warned(mover) and if (old @round).is_warned(mover) { @round.standing(mover) is :out }
   }
 
+  // Every stage ends at its deadline, and not before.
+  claim if now < old @deadline or (old self).stage() is :over {
+    result is none and identical(self, old self)
+  } else {
+    result is not none and @stage() != (old self).stage()
+  }
+
+  claim if result == :round_began {
+    (old self).stage() is :between_rounds and @began_round_at(now)
+  } else {
+    every seat in 0..@contestants.size { @gave_no_free_time(old self, seat, now) }
+  }
+
+  claim @kept_time(old self, now)
+
   if not @is_due(now) { return none }
   before = @stage()
   event: Event = match before {
@@ -224,14 +295,28 @@ pub fn Game.tick(edit self, now: MonotonicTime) -> Event? {
 }
 
 fn Game.end_round(edit self) {
+  claim @round.is_over() and identical(self, Game { ..old self, round: @round })
+  claim @round.panes == (old @round).panes
+
   for seat in 0..@contestants.size { @round.drop_out(seat) }
 }
 
 fn Game.begin_next_round(edit self) {
+  claim @round.turns_taken == 0 and @contestants == old @contestants
+
+  // Everyone who's still here is dealt in, whatever happened in the last round.
+  claim every seat, contestant in @contestants {
+    (@round.standing(seat) is :guessing) != contestant.has_left and not @round.is_warned(seat)
+  }
+
   count = @contestants.size
   @round = round.deal(@pictures[@round_number], count, @round_number % count, edit @rng)
   @round_number += 1
   for seat, contestant in @contestants {
+    invariant every other in 0..count {
+      (@round.standing(other) is :guessing) == (other >= seat or not @contestants[other].has_left)
+    }
+
     if contestant.has_left { @round.drop_out(seat) }
   }
 }
