@@ -21,6 +21,11 @@ pub type Game {
 }
   claim @contestants.size == @round.player_count()
 
+  // A name finds just one seat.
+  claim every seat, contestant in @contestants {
+    every other in 0..seat { @contestants[other].name != contestant.name }
+  }
+
   // Nobody waits for a player who has left, in this round or a later one.
   claim every seat, contestant in @contestants {
     if contestant.has_left { @round.standing(seat) is not :guessing }
@@ -104,6 +109,12 @@ fn rounds_for(count: PlayerCount) -> Int {
 
 pub fn Game.new(names: [Text], turn_time: Duration, now: MonotonicTime, seed: u64) -> Game {
   require round.min_players <= names.size <= round.max_players
+  proved require every seat, name in names {
+    every other in 0..seat { names[other] != name }
+  }
+
+  claim result.contestants.size == names.size
+    and every seat, name in names { result.contestants[seat] == Contestant { name } }
   claim result.turn_time == turn_time and result.began_round_at(now)
 
   var rng = random.new(seed)
@@ -122,6 +133,8 @@ pub fn Game.new(names: [Text], turn_time: Duration, now: MonotonicTime, seed: u6
 pub fn Game.round_count(self) -> Int { @pictures.size }
 
 pub fn Game.seat_of(self, name: Str) -> Seat {
+  claim result < @contestants.size and @contestants[result].name == name
+
   @contestants.find_where(each => each.name == name) else panic("everyone at the table is playing")
 }
 

@@ -22,6 +22,20 @@ type Member { name: Name, style: Style = :plain, outbox: Outbox = Outbox {} }
 pub type Room { turn_time: Duration, members: List<Member> = [], game: Game? = none }
   claim @members.size <= max_players
 
+  // A name finds just one outbox.
+  claim every position, member in @members {
+    every other in 0..position { @members[other].name != member.name }
+  }
+
+// Whether nothing has changed since `was`, but for the named player's outbox or style.
+spec fn Room.is_same_but_for(self, name: Str, was: Room) -> Bool {
+  identical(@game, was.game)
+    and @members.size == was.members.size
+    and every position, member in was.members {
+      member.name == name or @members[position] == member
+    }
+}
+
 pub table Refusal | advice: Str {
   name_taken      | "Somebody at that table has that name."
   table_full      | "That table is full. Try another: join NAME TABLE"
@@ -45,6 +59,9 @@ pub fn Room.join(edit self, name: Name) fails Refusal {
 }
 
 pub fn Room.leave(edit self, name: Str, now: MonotonicTime) {
+  claim if old @game is not none { Game.leave called }
+  claim before Game.leave(game, seat, at) { game.contestants[seat].name == name and at == now }
+
   @members.retain(member => member.name != name)
   @tell_everyone("{name} has left.")
   edit game = @game else return
@@ -56,6 +73,16 @@ pub fn Room.leave(edit self, name: Str, now: MonotonicTime) {
 
 // `seed` is for dealing, if the request starts a game.
 pub fn Room.handle(edit self, name: Str, request: Request, now: MonotonicTime, seed: u64) {
+  // A move is made once, as it was asked for, and from the seat of the player who asked.
+  claim Game.play.calls.size == if request is :play(_) and old @game is not none { 1 } else { 0 }
+  claim before Game.play(game, seat, move, at) {
+    game.contestants[seat].name == name and request == :play(move) and at == now
+  }
+
+  // A refusal costs its player nothing, and nobody else hears of it.
+  claim if fails { identical(self, old self) }
+  claim if Game.play failed _ { @is_same_but_for(name, old self) }
+
   match request {
     :start => @start(now, seed)
     :look => @look(name)
