@@ -17,6 +17,12 @@ fn Outbox.add_line(edit self, line: Str) {
   @text.add(if @is_last { "You fell too far behind. Goodbye.\n" } else { "{line}\n" })
 }
 
+// For claims, which can't call a function that edits.
+fn Outbox.with_line(take self, line: Str) -> Outbox {
+  @add_line(line)
+  self
+}
+
 type Member { name: Name, style: Style = :plain, outbox: Outbox = Outbox {} }
 
 pub type Room { turn_time: Duration, members: List<Member> = [], game: Game? = none }
@@ -99,6 +105,21 @@ fn Room.start(edit self, now: MonotonicTime, seed: u64) {
 }
 
 fn Room.look(edit self, name: Str) {
+  claim succeeds == (old @game is not none) and @is_same_but_for(name, old self)
+
+  // The board is that of the seat with this name, wherever the member is in the list by now.
+  claim if @game is some(game) {
+    every position, was in old @members {
+      every seat, contestant in game.contestants {
+        if was.name == name and contestant.name == name {
+          @members[position].outbox == was.outbox.with_line(
+            "{wording.board_for(game, seat, was.style)}\n{wording.prompt(game, seat)}"
+          )
+        }
+      }
+    }
+  }
+
   game = @game else fail Refusal.not_started
   seat = game.seat_of(name)
   style = @members[@position_of(name)].style
@@ -150,6 +171,13 @@ fn Room.prompt_everyone(edit self) {
 
 // Tells each player what's meant for their own seat.
 fn Room.tell_each(edit self, text_for: fn(Game, Seat, Style) -> Text) {
+  claim identical(self, Room { ..old self, members: @members })
+  claim @members.size == (old @members).size
+  claim @game is some(game) and every position, was in old @members {
+    line = text_for(game, game.seat_of(was.name), was.style)
+    @members[position] == Member { ..was, outbox: was.outbox.with_line(line) }
+  }
+
   game = @game else panic("only a game has seats")
   for edit member in @members {
     member.outbox.add_line(text_for(game, game.seat_of(member.name), member.style))

@@ -46,6 +46,10 @@ pub fn past_the_edge(room: Int) -> Text {
 
 // The board as one player sees it, and what else only they may know.
 pub fn board_for(game: Game, seat: Seat, style: Style) -> Text {
+  spec own_lens = game.round.lens(seat)
+  spec own_view = screen.draw_view(game.round.view(seat), game.round.panes, own_lens, style)
+  claim result.starts_with("{own_view}\nYour lens is {own_lens.name()}. ")
+
   standing = match game.round.standing(seat) {
     :guessing => "You have {game.round.guesses_left(seat).with_noun("guess", "guesses")} left."
     :solved(_) => "You've named this picture."
