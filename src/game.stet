@@ -102,6 +102,17 @@ spec fn Game.began_round_at(self, now: MonotonicTime) -> Bool {
   @stage() is :turn(opener, 1) and @waits_left(opener) == 1 and @deadline == now + @turn_time
 }
 
+// Whether two games are the same in all that's public. Beyond their rounds' secrets, they may
+// differ in the pictures and the deals that are to come.
+pub spec fn Game.agrees_with(self, other: Game) -> Bool {
+  @round.agrees_with(other.round)
+    and @contestants == other.contestants
+    and @round_number == other.round_number
+    and @pictures.size == other.pictures.size
+    and @turn_time == other.turn_time
+    and @deadline == other.deadline
+}
+
 // Everyone opens the same number of rounds.
 fn rounds_for(count: PlayerCount) -> Int {
   if count == 3 { 3 } else { 4 }

@@ -1,4 +1,6 @@
 // The players at one table, their game, and what each of them has yet to be sent.
+part secrecy
+
 import ./command { Name, Request }
 import ./game { Event, Game, Move }
 import ./pane

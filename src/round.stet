@@ -189,6 +189,20 @@ pub spec fn Round.has_same_player(self, other: Round, seat: Seat) -> Bool {
   @players[seat] == other.players[seat]
 }
 
+// Whether two rounds are the same in all that's public. They may differ in their answers and marks,
+// in every lens, and in what each guess was.
+pub spec fn Round.agrees_with(self, other: Round) -> Bool {
+  @panes == other.panes
+    and @mover == other.mover
+    and @turns_taken == other.turns_taken
+    and @players.size == other.players.size
+    and every seat, player in @players {
+      player.standing == other.players[seat].standing
+        and player.is_warned == other.players[seat].is_warned
+        and player.guesses.size == other.players[seat].guesses.size
+    }
+}
+
 pub fn Round.view(self, seat: Seat) -> View {
   claim result == @puzzle.noisy.view(@panes, @players[seat].lens)
 
