@@ -118,6 +118,14 @@ spec fn clears_warning(seat: Seat, before: [Player], after: [Player]) -> Bool {
   }
 }
 
+// Whether this seat's player is out, unless they had scored, and nothing else has changed.
+spec fn puts_out(seat: Seat, before: [Player], after: [Player]) -> Bool {
+  after.size == before.size and every other, was in before {
+    is_put_out = other == seat and was.is_guessing()
+    after[other] == if is_put_out { Player { ..was, standing: :out } } else { was }
+  }
+}
+
 // Whether the pane with this tint has slid just so far, and the others have stayed where they were.
 pub spec fn slid_one(
   before: [Pane; 3],
@@ -245,6 +253,10 @@ pub fn Round.slide(edit self, seat: Seat, tint: Primary, direction: Direction, d
   claim if fails { identical(self, old self) }
   claim if succeeds { slid_one(old @panes, @panes, tint, direction, distance) }
   claim if succeeds { clears_warning(seat, old @players, @players) }
+  claim if succeeds {
+    @players[seat] == Player { ..(old @players)[seat], is_warned: false }
+  }
+
   claim if succeeds { @is_a_turn_after(old self) }
 
   @check_turn(seat)
@@ -257,6 +269,10 @@ pub fn Round.pass(edit self, seat: Seat) {
   claim succeeds == ((old self).whose_turn() == seat)
   claim if fails { identical(self, old self) }
   claim if succeeds { clears_warning(seat, old @players, @players) }
+  claim if succeeds {
+    @players[seat] == Player { ..(old @players)[seat], is_warned: false }
+  }
+
   claim if succeeds { @is_a_turn_after(old self) }
 
   @check_turn(seat)
@@ -271,7 +287,7 @@ pub fn Round.miss_turn(edit self, seat: Seat) -> Penalty {
   require @whose_turn() == seat
   claim @is_a_turn_after(old self)
   claim result == if (old @players)[seat].is_warned { :put_out } else { :warned }
-  claim @players[seat].is_warned
+  claim @players[seat].is_warned and @players[seat].guesses == (old @players)[seat].guesses
   claim @players[seat].standing == if result is :put_out { :out } else { :guessing }
   claim every other, was in old @players {
     if other != seat { @players[other] == was }
@@ -298,6 +314,11 @@ pub fn Round.guess(edit self, seat: Seat, title: Str) -> Verdict {
   claim if succeeds {
     @players[seat].guesses.size == player.guesses.size + 1
       and (result is :right(_)) == (title == @title)
+  }
+
+  // Only the third wrong guess puts a player out.
+  claim if succeeds and result is :wrong {
+    @players[seat].standing == if player.guesses.size == 2 { :out } else { :guessing }
   }
 
   // A right answer earns something, but less than every one before it.
@@ -328,7 +349,8 @@ pub fn Round.guess(edit self, seat: Seat, title: Str) -> Verdict {
 // Takes a player out of the rest of the round.
 pub fn Round.fold(edit self, seat: Seat) {
   claim if fails { identical(self, old self) }
-  claim not @players[seat].is_guessing()
+  claim succeeds == (old @players)[seat].is_guessing()
+  claim not @players[seat].is_guessing() and puts_out(seat, old @players, @players)
 
   @check_guessing(seat)
   @drop_out(seat)
@@ -336,7 +358,7 @@ pub fn Round.fold(edit self, seat: Seat) {
 
 // Like `fold`, but it does nothing to a player who has already scored or dropped out.
 pub fn Round.drop_out(edit self, seat: Seat) {
-  claim not @players[seat].is_guessing()
+  claim not @players[seat].is_guessing() and puts_out(seat, old @players, @players)
 
   if not @players[seat].is_guessing() { return }
   @players[seat].standing = :out
