@@ -126,6 +126,9 @@ pub fn Game.new(names: [Text], turn_time: Duration, now: MonotonicTime, seed: u6
 
   claim result.contestants.size == names.size
     and every seat, name in names { result.contestants[seat] == Contestant { name } }
+  claim result.round_number == 1 and result.round.is_fresh(0)
+  claim result.pictures.size == min(rounds_for(names.size), gallery.pictures.size)
+  claim every seat in 0..names.size { result.round.standing(seat) is :guessing }
   claim result.turn_time == turn_time and result.began_round_at(now)
 
   var rng = random.new(seed)
@@ -320,23 +323,32 @@ pub fn Game.tick(edit self, now: MonotonicTime) -> Event? {
 
 fn Game.end_round(edit self) {
   claim @round.is_over() and identical(self, Game { ..old self, round: @round })
-  claim @round.panes == (old @round).panes
+  claim @round.panes == (old @round).panes and @round.turns_taken == (old @round).turns_taken
+  claim every seat in 0..@contestants.size {
+    was = (old @round).standing(seat)
+    @round.standing(seat) == (if was is :guessing { :out } else { was })
+      and @round.is_warned(seat) == (old @round).is_warned(seat)
+      and @round.guesses_left(seat) == (old @round).guesses_left(seat)
+  }
 
   for seat in 0..@contestants.size { @round.drop_out(seat) }
 }
 
 fn Game.begin_next_round(edit self) {
-  claim @round.turns_taken == 0 and @contestants == old @contestants
+  claim identical(self, Game { ..old self, round: @round, round_number: @round_number, rng: @rng })
+  claim @round_number == old @round_number + 1
+    and @round.is_fresh((old @round_number) % @contestants.size)
 
   // Everyone who's still here is dealt in, whatever happened in the last round.
   claim every seat, contestant in @contestants {
-    (@round.standing(seat) is :guessing) != contestant.has_left and not @round.is_warned(seat)
+    (@round.standing(seat) is :guessing) != contestant.has_left
   }
 
   count = @contestants.size
   @round = round.deal(@pictures[@round_number], count, @round_number % count, edit @rng)
   @round_number += 1
   for seat, contestant in @contestants {
+    invariant @round.is_fresh((old @round_number) % count)
     invariant every other in 0..count {
       (@round.standing(other) is :guessing) == (other >= seat or not @contestants[other].has_left)
     }

@@ -4,7 +4,7 @@ part secrecy
 import ./command { Name, Request }
 import ./game { Event, Game, Move }
 import ./pane
-import ./round { Seat, max_players, min_players }
+import ./round { Round, Seat, Solution, max_players, min_players }
 import ./screen { Style }
 import ./wording
 

@@ -148,7 +148,7 @@ pub type Refusal = not_your_turn | no_turns_left | not_guessing | already_guesse
 pub fn deal(picture: Picture, count: PlayerCount, opener: Seat, edit rng: Rng) -> Round {
   require opener < count
   claim result.players.size == count and result.title == picture.title
-  claim result.whose_turn() == opener and result.turns_taken == 0
+  claim result.whose_turn() == opener and result.is_fresh(opener)
   claim every player in result.players { player.is_guessing() and not player.is_warned }
   claim every seat, player in result.players {
     player.lens.primary_count() == if count == 4 and seat == opener { 1 } else { 2 }
@@ -193,6 +193,18 @@ pub spec fn Round.has_tried(self, seat: Seat, title: Str) -> Bool {
   @players[seat].guesses.has(title)
 }
 
+// Whether nothing has happened since the deal, except that some players may have dropped out.
+pub spec fn Round.is_fresh(self, opener: Seat) -> Bool {
+  @turns_taken == 0
+    and is_first_in_line(@mover, opener, @players)
+    and @panes == [Pane(:red), Pane(:green), Pane(:blue)]
+    and every player in @players {
+      player.guesses.is_empty() and not player.is_warned and player.standing is not :solved(_)
+    }
+}
+
+pub spec fn Round.is_answer(self, title: Str) -> Bool { title == @title }
+
 pub spec fn Round.has_same_player(self, other: Round, seat: Seat) -> Bool {
   @players[seat] == other.players[seat]
 }
@@ -201,14 +213,22 @@ pub spec fn Round.has_same_player(self, other: Round, seat: Seat) -> Bool {
 // in every lens, and in what each guess was.
 pub spec fn Round.agrees_with(self, other: Round) -> Bool {
   @panes == other.panes
-    and @mover == other.mover
+    and (@mover == other.mover or @is_over())
     and @turns_taken == other.turns_taken
-    and @players.size == other.players.size
-    and every seat, player in @players {
-      player.standing == other.players[seat].standing
-        and player.is_warned == other.players[seat].is_warned
-        and player.guesses.size == other.players[seat].guesses.size
-    }
+    and @has_agreeing_players(other)
+}
+
+pub spec fn Round.has_agreeing_players(self, other: Round) -> Bool {
+  @players.size == other.players.size and every seat, player in @players {
+    player.standing == other.players[seat].standing
+      and player.is_warned == other.players[seat].is_warned
+      and player.guesses.size == other.players[seat].guesses.size
+  }
+}
+
+// Whether the turn has gone round in order since `was`.
+pub spec fn Round.follows(self, was: Round) -> Bool {
+  is_first_in_line(@mover, was.mover + @turns_taken - was.turns_taken, @players)
 }
 
 pub fn Round.view(self, seat: Seat) -> View {

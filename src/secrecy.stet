@@ -15,14 +15,155 @@ pub proof fn wording_keeps_secrets(game: Game, twin: Game, seat: Seat, event: Ev
 }
 
 // The end of a round shows its answer and its lenses, but no guess, and nothing of a later round.
-pub proof fn unveiling_keeps_secrets(
-  game: Game,
-  twin: Game,
-  solution: round.Solution,
-  style: Style,
-) {
+pub proof fn unveiling_keeps_secrets(game: Game, twin: Game, solution: Solution, style: Style) {
   require game.agrees_with(twin)
   require every seat in 0..game.contestants.size { game.round.lens(seat) == twin.round.lens(seat) }
 
   claim wording.unveiling(game, solution, style) == wording.unveiling(twin, solution, style)
+}
+
+// A claim can't call a method that edits, so these three make the call on a copy.
+type Outcome = accepted(Event) | refused(round.Refusal) | past_the_edge(pane.PastTheEdge)
+
+fn after_play(take game: Game, seat: Seat, move: Move, now: MonotonicTime) -> (Game, Outcome) {
+  event = game.play(seat, move, now) catch refusal {
+    return (
+      game,
+      match refusal {
+        round.Refusal(reason) => :refused(reason)
+        pane.PastTheEdge(edge) => :past_the_edge(edge)
+      },
+    )
+  }
+
+  (game, :accepted(event))
+}
+
+fn after_leave(take game: Game, seat: Seat, now: MonotonicTime) -> Game {
+  game.leave(seat, now)
+  game
+}
+
+fn after_tick(take game: Game, now: MonotonicTime) -> (Game, Event?) {
+  event = game.tick(now)
+  (game, event)
+}
+
+// Whether two moves are the same, but for the word that's guessed. Everyone is told whether a guess
+// was right, and can tell that a repeated one wasn't counted.
+spec fn moves_agree(game: Game, twin: Game, seat: Seat, move: Move, twin_move: Move) -> Bool {
+  require seat < game.contestants.size == twin.contestants.size
+
+  if move is :guess(title) and twin_move is :guess(twin_title) {
+    game.round.has_tried(seat, title) == twin.round.has_tried(seat, twin_title)
+      and game.round.is_answer(title) == twin.round.is_answer(twin_title)
+  } else {
+    move == twin_move
+  }
+}
+
+// The next four say that no secret reaches what's public, such as a refusal, a score, the order of
+// turns or a deadline. So two games that agree go on agreeing.
+pub proof fn deal_keeps_secrets(
+  names: [Text],
+  turn_time: Duration,
+  now: MonotonicTime,
+  seed: u64,
+  twin_seed: u64,
+) {
+  require min_players <= names.size <= max_players
+  require every seat, name in names {
+    every other in 0..seat { names[other] != name }
+  }
+
+  claim if Game(names, turn_time, now, seed) returns game
+      and Game(names, turn_time, now, twin_seed) returns twin {
+    game.agrees_with(twin)
+  }
+}
+
+pub proof fn play_keeps_secrets(
+  game: Game,
+  twin: Game,
+  seat: Seat,
+  move: Move,
+  twin_move: Move,
+  now: MonotonicTime,
+) {
+  require game.agrees_with(twin), seat < game.contestants.size
+  require moves_agree(game, twin, seat, move, twin_move)
+
+  claim if after_play(game, seat, move, now) returns (next, outcome)
+      and after_play(twin, seat, twin_move, now) returns (twin_next, twin_outcome) {
+    outcome == twin_outcome and next.agrees_with(twin_next)
+  }
+
+  same_stage(game, twin)
+  if after_play(game, seat, move, now) returns (next, outcome)
+      and after_play(twin, seat, twin_move, now) returns (twin_next, twin_outcome) {
+    prove (outcome is :accepted(_)) == (twin_outcome is :accepted(_))
+    prove outcome == twin_outcome by { cases move }
+    prove next.round.panes == twin_next.round.panes by { cases move }
+    prove next.round.turns_taken == twin_next.round.turns_taken by { cases move }
+    prove next.round.has_agreeing_players(twin_next.round) by { cases move }
+    prove next.round.follows(game.round) by { cases move }
+    prove twin_next.round.follows(twin.round) by { cases twin_move }
+    prove if game.round.is_over() { next.round.is_over() }
+    same_mover(game.round, twin.round, next.round, twin_next.round)
+    prove next.contestants == twin_next.contestants by { cases move }
+    same_stage(next, twin_next)
+  }
+}
+
+pub proof fn leave_keeps_secrets(game: Game, twin: Game, seat: Seat, now: MonotonicTime) {
+  require game.agrees_with(twin), seat < game.contestants.size
+
+  claim if after_leave(game, seat, now) returns next
+      and after_leave(twin, seat, now) returns twin_next {
+    next.agrees_with(twin_next)
+  }
+
+  same_stage(game, twin)
+  if after_leave(game, seat, now) returns next and after_leave(twin, seat, now) returns twin_next {
+    prove next.contestants == twin_next.contestants
+    prove next.round.has_agreeing_players(twin_next.round)
+    prove next.round.agrees_with(twin_next.round)
+    same_stage(next, twin_next)
+  }
+}
+
+pub proof fn tick_keeps_secrets(game: Game, twin: Game, now: MonotonicTime) {
+  require game.agrees_with(twin)
+
+  claim if after_tick(game, now) returns (next, event)
+      and after_tick(twin, now) returns (twin_next, twin_event) {
+    event == twin_event and next.agrees_with(twin_next)
+  }
+
+  same_stage(game, twin)
+  if after_tick(game, now) returns (next, event)
+      and after_tick(twin, now) returns (twin_next, twin_event) {
+    prove event == twin_event
+    prove next.contestants == twin_next.contestants
+    prove next.round.has_agreeing_players(twin_next.round) by { cases game.stage() }
+    prove next.round.agrees_with(twin_next.round) by { cases game.stage() }
+    same_stage(next, twin_next)
+  }
+}
+
+proof fn same_stage(game: Game, twin: Game) {
+  require game.round.agrees_with(twin.round), game.contestants == twin.contestants
+  require game.round_number == twin.round_number, game.round_count() == twin.round_count()
+
+  claim game.round.is_over() == twin.round.is_over()
+  claim game.round.prize() == twin.round.prize()
+  claim game.stage() == twin.stage()
+}
+
+proof fn same_mover(was: Round, twin_was: Round, next: Round, twin_next: Round) {
+  require was.agrees_with(twin_was), next.has_agreeing_players(twin_next)
+  require next.panes == twin_next.panes, next.turns_taken == twin_next.turns_taken
+  require next.follows(was), twin_next.follows(twin_was), if was.is_over() { next.is_over() }
+
+  claim next.agrees_with(twin_next)
 }
