@@ -75,8 +75,8 @@ pub fn Room.leave(edit self, name: Str, now: MonotonicTime) {
   edit game = @game else return
   was_unveiled = game.round.is_over()
   game.leave(game.seat_of(name), now)
-  if not was_unveiled { @unveil_if_over() }
-  @prompt_everyone()
+  @tell_each((current, seat, style) => wording.after_departure(current, was_unveiled, seat, style))
+  @clear_finished_game()
 }
 
 // `seed` is for dealing, if the request starts a game.
@@ -154,20 +154,22 @@ pub fn Room.tick(edit self, now: MonotonicTime) {
 }
 
 fn Room.announce(edit self, event: Event) {
-  @tell_each((game, seat, _) => wording.news(game, event, seat))
-  if event is :round_began | :slid(_, _, _, _) { @tell_each(wording.board_for) }
-  @unveil_if_over()
-  @prompt_everyone()
+  claim @turn_time == old @turn_time and @members.size == (old @members).size
+  claim old @game is some(game) and identical(@game, unless_over(game))
+  claim old @game is some(game) and every position, was in old @members {
+    line = wording.announcement(game, event, game.seat_of(was.name), was.style)
+    @members[position] == Member { ..was, outbox: was.outbox.with_line(line) }
+  }
+
+  @tell_each((game, seat, style) => wording.announcement(game, event, seat, style))
+  @clear_finished_game()
 }
 
-fn Room.unveil_if_over(edit self) {
-  solution = @game?.round.solution() else return
-  @tell_each((game, _, style) => wording.unveiling(game, solution, style))
+spec fn unless_over(game: Game) -> Game? {
+  if game.stage() is :over { none } else { game }
 }
 
-// Says what the game is waiting for, and clears it away if it's over.
-fn Room.prompt_everyone(edit self) {
-  @tell_each((game, seat, _) => wording.prompt(game, seat))
+fn Room.clear_finished_game(edit self) {
   if @game?.stage() == :over { @game = none }
 }
 

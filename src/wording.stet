@@ -7,6 +7,30 @@ const warning = "Miss your next turn too, and you're out of this round."
 
 fn name_at(game: Game, seat: Seat) -> Str { game.contestants[seat].name }
 
+// All that one seat is told when something has happened.
+pub fn announcement(game: Game, event: Event, seat: Seat, style: Style) -> Text {
+  // Whenever the board has changed, everyone is shown their own.
+  claim if event is :round_began | :slid(_, _, _, _) {
+    result.starts_with("{news(game, event, seat)}\n{board_for(game, seat, style)}\n")
+  }
+
+  headline = news(game, event, seat)
+  next = aftermath(game, seat, style)
+  if event is not :round_began | :slid(_, _, _, _) { return "{headline}\n{next}" }
+  "{headline}\n{board_for(game, seat, style)}\n{next}"
+}
+
+// What one seat is told of the game when a rival has left it. No picture is unveiled twice.
+pub fn after_departure(game: Game, was_unveiled: Bool, seat: Seat, style: Style) -> Text {
+  if was_unveiled { prompt(game, seat) } else { aftermath(game, seat, style) }
+}
+
+// The unveiling, if the round is over, and then what the game is waiting for.
+pub fn aftermath(game: Game, seat: Seat, style: Style) -> Text {
+  solution = game.round.solution() else return prompt(game, seat)
+  "{unveiling(game, solution, style)}\n{prompt(game, seat)}"
+}
+
 // The news of something that has just happened. It's the same for everyone, except for a warning.
 pub fn news(game: Game, event: Event, listener: Seat) -> Text {
   match event {
