@@ -1,5 +1,5 @@
 // The players at one table, their game, and what each of them has yet to be sent.
-part secrecy
+part room_terms, secrecy, room_secrecy
 
 import ./command { Name, Request }
 import ./game { Event, Game, Move }
@@ -9,6 +9,7 @@ import ./screen { Style }
 import ./wording
 
 const max_outbox_size = 64 << 10  // A player who falls further behind than this is disconnected.
+const too_far_behind = "You fell too far behind. Goodbye.\n"
 
 // If `is_last` is set, the player's connection ends once `text` has been sent.
 pub data Outbox { text: Text = "", is_last: Bool = false }
@@ -16,13 +17,7 @@ pub data Outbox { text: Text = "", is_last: Bool = false }
 fn Outbox.add_line(edit self, line: Str) {
   if @is_last { return }
   @is_last = @text.size + line.size > max_outbox_size
-  @text.add(if @is_last { "You fell too far behind. Goodbye.\n" } else { "{line}\n" })
-}
-
-// For claims, which can't call a function that edits.
-fn Outbox.with_line(take self, line: Str) -> Outbox {
-  @add_line(line)
-  self
+  @text.add(if @is_last { too_far_behind } else { "{line}\n" })
 }
 
 type Member { name: Name, style: Style = :plain, outbox: Outbox = Outbox {} }
@@ -34,15 +29,6 @@ pub type Room { turn_time: Duration, members: List<Member> = [], game: Game? = n
   claim every position, member in @members {
     every other in 0..position { @members[other].name != member.name }
   }
-
-// Whether nothing has changed since `was`, but for the named player's outbox or style.
-spec fn Room.is_same_but_for(self, name: Str, was: Room) -> Bool {
-  identical(@game, was.game)
-    and @members.size == was.members.size
-    and every position, member in was.members {
-      member.name == name or @members[position] == member
-    }
-}
 
 pub table Refusal | advice: Str {
   name_taken      | "Somebody at that table has that name."
@@ -69,14 +55,17 @@ pub fn Room.join(edit self, name: Name) fails Refusal {
 pub fn Room.leave(edit self, name: Str, now: MonotonicTime) {
   claim if old @game is not none { Game.leave called }
   claim before Game.leave(game, seat, at) { game.contestants[seat].name == name and at == now }
+  claim if old @game is some(game)
+      and game.seat_of(name) returns seat
+      and after_leave(game, seat, now) returns next {
+    @has_announced_departure((old self).without(name), next, name, game.round.is_over())
+  }
 
   @members.retain(member => member.name != name)
-  @tell_everyone("{name} has left.")
-  edit game = @game else return
+  edit game = @game else return @tell_everyone(wording.has_left(name))
   was_unveiled = game.round.is_over()
   game.leave(game.seat_of(name), now)
-  @tell_each((current, seat, style) => wording.after_departure(current, was_unveiled, seat, style))
-  @clear_finished_game()
+  @announce_departure(name, was_unveiled)
 }
 
 // `seed` is for dealing, if the request starts a game.
@@ -107,25 +96,21 @@ fn Room.start(edit self, now: MonotonicTime, seed: u64) {
 }
 
 fn Room.look(edit self, name: Str) {
-  claim succeeds == (old @game is not none) and @is_same_but_for(name, old self)
+  claim succeeds == (old @game is not none)
 
   // The board is that of the seat with this name, wherever the member is in the list by now.
-  claim if @game is some(game) {
-    every position, was in old @members {
-      every seat, contestant in game.contestants {
-        if was.name == name and contestant.name == name {
-          @members[position].outbox == was.outbox.with_line(
-            "{wording.board_for(game, seat, was.style)}\n{wording.prompt(game, seat)}"
-          )
-        }
-      }
+  claim if old @game is some(game) {
+    any member in old @members {
+      member.name == name
+        and game.seat_of(name) returns _
+        and wording.look(game, game.seat_of(name), member.style) returns _
+        and @has_told(old self, name, wording.look(game, game.seat_of(name), member.style))
     }
   }
 
   game = @game else fail Refusal.not_started
-  seat = game.seat_of(name)
   style = @members[@position_of(name)].style
-  @tell(name, "{wording.board_for(game, seat, style)}\n{wording.prompt(game, seat)}")
+  @tell(name, wording.look(game, game.seat_of(name), style))
 }
 
 fn Room.use_style(edit self, name: Str, style: Style) {
@@ -135,6 +120,17 @@ fn Room.use_style(edit self, name: Str, style: Style) {
 }
 
 fn Room.play(edit self, name: Str, move: Move, now: MonotonicTime) {
+  claim succeeds == (old @game is not none)
+  claim if old @game is some(game)
+      and game.seat_of(name) returns seat
+      and after_play(game, seat, move, now) returns (next, outcome) {
+    match outcome {
+      :accepted(event) => @has_announced(old self, next, event)
+      :refused(reason) => @has_told(old self, name, wording.refusal(reason))
+      :past_the_edge(edge) => @has_told(old self, name, wording.past_the_edge(edge.room))
+    }
+  }
+
   edit game = @game else fail Refusal.not_started
   event = game.play(game.seat_of(name), move, now) catch refusal {
     return @tell(name, match refusal {
@@ -149,24 +145,30 @@ fn Room.play(edit self, name: Str, move: Move, now: MonotonicTime) {
 pub fn Room.is_due(self, now: MonotonicTime) -> Bool { @game?.is_due(now) else false }
 
 pub fn Room.tick(edit self, now: MonotonicTime) {
+  claim if old @game is some(game) and after_tick(game, now) returns (next, happened) {
+    if happened is some(event) {
+      @has_announced(old self, next, event)
+    } else {
+      identical(self, old self)
+    }
+  }
+
   edit game = @game else return
   if game.tick(now) is some(event) { @announce(event) }
 }
 
 fn Room.announce(edit self, event: Event) {
-  claim @turn_time == old @turn_time and @members.size == (old @members).size
-  claim old @game is some(game) and identical(@game, unless_over(game))
-  claim old @game is some(game) and every position, was in old @members {
-    line = wording.announcement(game, event, game.seat_of(was.name), was.style)
-    @members[position] == Member { ..was, outbox: was.outbox.with_line(line) }
-  }
+  claim old @game is some(game) and @has_announced(old self, game, event)
 
   @tell_each((game, seat, style) => wording.announcement(game, event, seat, style))
   @clear_finished_game()
 }
 
-spec fn unless_over(game: Game) -> Game? {
-  if game.stage() is :over { none } else { game }
+fn Room.announce_departure(edit self, name: Str, was_unveiled: Bool) {
+  claim old @game is some(game) and @has_announced_departure(old self, game, name, was_unveiled)
+
+  @tell_each((game, seat, style) => wording.departure(game, name, was_unveiled, seat, style))
+  @clear_finished_game()
 }
 
 fn Room.clear_finished_game(edit self) {
@@ -178,8 +180,8 @@ fn Room.tell_each(edit self, text_for: fn(Game, Seat, Style) -> Text) {
   claim identical(self, Room { ..old self, members: @members })
   claim @members.size == (old @members).size
   claim @game is some(game) and every position, was in old @members {
-    line = text_for(game, game.seat_of(was.name), was.style)
-    @members[position] == Member { ..was, outbox: was.outbox.with_line(line) }
+    game.seat_of(was.name) returns _
+      and @members[position].was_told(was, text_for(game, game.seat_of(was.name), was.style))
   }
 
   game = @game else panic("only a game has seats")
@@ -198,6 +200,8 @@ pub fn Room.take_outbox(edit self, name: Str) -> Outbox {
 }
 
 pub fn Room.tell(edit self, name: Str, line: Str) {
+  claim @has_told(old self, name, line)
+
   position = @position_of(name)
   @members[position].outbox.add_line(line)
 }

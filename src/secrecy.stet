@@ -1,4 +1,5 @@
-// Proves that what a player is sent doesn't depend on a secret. Nothing calls this code.
+// Proves that neither a game's texts nor its course depend on a secret. room_secrecy.stet carries
+// that on to the outboxes. Nothing calls this code.
 part of room
 
 // Every rival's lens, every guess, the answer and the marks that this seat can't see may all be
@@ -20,33 +21,6 @@ pub proof fn unveiling_keeps_secrets(game: Game, twin: Game, solution: Solution,
   require every seat in 0..game.contestants.size { game.round.lens(seat) == twin.round.lens(seat) }
 
   claim wording.unveiling(game, solution, style) == wording.unveiling(twin, solution, style)
-}
-
-// A claim can't call a method that edits, so these three make the call on a copy.
-type Outcome = accepted(Event) | refused(round.Refusal) | past_the_edge(pane.PastTheEdge)
-
-fn after_play(take game: Game, seat: Seat, move: Move, now: MonotonicTime) -> (Game, Outcome) {
-  event = game.play(seat, move, now) catch refusal {
-    return (
-      game,
-      match refusal {
-        round.Refusal(reason) => :refused(reason)
-        pane.PastTheEdge(edge) => :past_the_edge(edge)
-      },
-    )
-  }
-
-  (game, :accepted(event))
-}
-
-fn after_leave(take game: Game, seat: Seat, now: MonotonicTime) -> Game {
-  game.leave(seat, now)
-  game
-}
-
-fn after_tick(take game: Game, now: MonotonicTime) -> (Game, Event?) {
-  event = game.tick(now)
-  (game, event)
 }
 
 // Whether two moves are the same, but for the word that's guessed. Everyone is told whether a guess

@@ -20,9 +20,18 @@ pub fn announcement(game: Game, event: Event, seat: Seat, style: Style) -> Text 
   "{headline}\n{board_for(game, seat, style)}\n{next}"
 }
 
-// What one seat is told of the game when a rival has left it. No picture is unveiled twice.
-pub fn after_departure(game: Game, was_unveiled: Bool, seat: Seat, style: Style) -> Text {
-  if was_unveiled { prompt(game, seat) } else { aftermath(game, seat, style) }
+pub fn has_left(name: Str) -> Text { "{name} has left." }
+
+// All that one seat is told when a rival has left the game. No picture is unveiled twice.
+pub fn departure(game: Game, name: Str, was_unveiled: Bool, seat: Seat, style: Style) -> Text {
+  next = if was_unveiled { prompt(game, seat) } else { aftermath(game, seat, style) }
+  "{has_left(name)}\n{next}"
+}
+
+pub fn look(game: Game, seat: Seat, style: Style) -> Text {
+  claim result.starts_with(board_for(game, seat, style))
+
+  "{board_for(game, seat, style)}\n{prompt(game, seat)}"
 }
 
 // The unveiling, if the round is over, and then what the game is waiting for.
