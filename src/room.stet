@@ -30,6 +30,15 @@ pub type Room { turn_time: Duration, members: List<Member> = [], game: Game? = n
     every other in 0..position { @members[other].name != member.name }
   }
 
+  // Everyone at the table has a seat in its game, and hasn't left it.
+  claim if @game is some(game) {
+    every member in @members {
+      any contestant in game.contestants {
+        contestant.name == member.name and not contestant.has_left
+      }
+    }
+  }
+
 pub table Refusal | advice: Str {
   name_taken      | "Somebody at that table has that name."
   table_full      | "That table is full. Try another: join NAME TABLE"
@@ -53,7 +62,10 @@ pub fn Room.join(edit self, name: Name) fails Refusal {
 }
 
 pub fn Room.leave(edit self, name: Str, now: MonotonicTime) {
-  claim if old @game is not none { Game.leave called }
+  claim @turn_time == old @turn_time
+  claim @members.map(member => member.name)
+    == (old self).without(name).members.map(member => member.name)
+  claim if old @game is none { @game is none } else { Game.leave called }
   claim before Game.leave(game, seat, at) { game.contestants[seat].name == name and at == now }
   claim if old @game is some(game)
       and game.seat_of(name) returns seat
@@ -89,6 +101,16 @@ pub fn Room.handle(edit self, name: Str, request: Request, now: MonotonicTime, s
 }
 
 fn Room.start(edit self, now: MonotonicTime, seed: u64) {
+  claim succeeds == (old @game is none and @members.size >= 2)
+
+  // Players take their seats in the order that they sat down.
+  claim if succeeds {
+    @game is some(game)
+      and game.contestants.map(contestant => contestant.name) == @members.map(member => member.name)
+      and game.turn_time == @turn_time
+      and @has_announced(old self, game, :round_began)
+  }
+
   if @game is not none { fail Refusal.already_started }
   if @members.size < min_players { fail Refusal.too_few_players }
   @game = Game(@members.map(member => member.name), @turn_time, now, seed)
@@ -195,6 +217,13 @@ pub fn Room.has_output(self, name: Str) -> Bool {
 }
 
 pub fn Room.take_outbox(edit self, name: Str) -> Outbox {
+  claim @is_same_but_for(name, old self)
+  claim every at, was in old @members {
+    if was.name == name {
+      result == was.outbox and @members[at] == Member { ..was, outbox: Outbox {} }
+    }
+  }
+
   position = @position_of(name)
   replace(edit @members[position].outbox, Outbox {})
 }

@@ -121,11 +121,7 @@ pub fn leaving_keeps_secrets(
   prove was.tells_same(twin_was, viewer)
   room.leave(name, now)
   twin.leave(name, now)
-  prove if was.game is none { room.agrees_with(twin) } by {
-    prove room.members.map(member => member.name) == was.members.map(member => member.name)
-    prove twin.members.map(member => member.name) == twin_was.members.map(member => member.name)
-  }
-
+  prove if was.game is none { room.agrees_with(twin) }
   prove room.gives_nothing_away(twin, viewer) by {
     if was.game is some(game)
         and twin_was.game is some(twin_game)
