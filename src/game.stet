@@ -287,6 +287,12 @@ pub fn Game.tick(edit self, now: MonotonicTime) -> Event? {
     @round.is_warned(mover) and if (old @round).is_warned(mover) { @round.standing(mover) is :out }
   }
 
+  // The event says truly whose turn was missed, and whether that's their warning.
+  claim if now >= old @deadline and (old self).stage() is :turn(mover, _) {
+    result
+      == :ran_out_of_time(mover, if (old @round).is_warned(mover) { :put_out } else { :warned })
+  }
+
   // Every stage ends at its deadline, and not before.
   claim if now < old @deadline or (old self).stage() is :over {
     result is none and identical(self, old self)

@@ -164,7 +164,12 @@ fn Room.play(edit self, name: Str, move: Move, now: MonotonicTime) {
   @announce(event)
 }
 
-pub fn Room.is_due(self, now: MonotonicTime) -> Bool { @game?.is_due(now) else false }
+pub fn Room.is_due(self, now: MonotonicTime) -> Bool {
+  // The hall only ticks a table that's due, so this mustn't overlook one.
+  claim if @game is some(game) and after_tick(game, now) returns (_, some(_)) { result }
+
+  @game?.is_due(now) else false
+}
 
 pub fn Room.tick(edit self, now: MonotonicTime) {
   claim if old @game is some(game) and after_tick(game, now) returns (next, happened) {

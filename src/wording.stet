@@ -9,6 +9,8 @@ fn name_at(game: Game, seat: Seat) -> Str { game.contestants[seat].name }
 
 // All that one seat is told when something has happened.
 pub fn announcement(game: Game, event: Event, seat: Seat, style: Style) -> Text {
+  claim result.starts_with(news(game, event, seat))
+
   // Whenever the board has changed, everyone is shown their own.
   claim if event is :round_began | :slid(_, _, _, _) {
     result.starts_with("{news(game, event, seat)}\n{board_for(game, seat, style)}\n")
@@ -42,6 +44,11 @@ pub fn aftermath(game: Game, seat: Seat, style: Style) -> Text {
 
 // The news of something that has just happened. It's the same for everyone, except for a warning.
 pub fn news(game: Game, event: Event, listener: Seat) -> Text {
+  claim if event is :ran_out_of_time(seat, :warned) {
+    line = "{game.contestants[seat].name} runs out of time."
+    if listener == seat { result == "{line}\n{warning}" } else { result == line }
+  }
+
   match event {
     :round_began => "\n=== Round {game.round_number} of {game.round_count()} ==="
     :slid(seat, tint, direction, distance) => {
