@@ -41,6 +41,11 @@ pub type Game {
     every seat, was in old @contestants { @contestants[seat].has_left == was.has_left }
   }
 
+  // Only a move changes a total.
+  claim every method except [play, apply] {
+    every seat, was in old @contestants { @contestants[seat].score == was.score }
+  }
+
 // What the game is waiting for. The last call is for guesses, after the turns have run out.
 pub type Stage = turn(seat: Seat, number: Int) | last_call | between_rounds | over
 
@@ -164,6 +169,12 @@ fn Game.is_abandoned(self) -> Bool {
 
 // The names of those who have the best score among the players who stayed.
 pub fn Game.leaders(self) -> List<Text> {
+  claim every contestant in @contestants {
+    result.has(contestant.name)
+      == (not contestant.has_left
+        and every rival in @contestants { rival.has_left or rival.score <= contestant.score })
+  }
+
   present = @contestants.filter(each => not each.has_left)
   best = present.map(each => each.score).max()
   present.filter(each => each.score == best).map(each => each.name)
@@ -205,6 +216,13 @@ pub fn Game.play(edit self, seat: Seat, move: Move, now: MonotonicTime) -> Event
   }
 
   claim if move is not :slide(_, _, _) { @round.panes == (old @round).panes }
+
+  // A guess is judged against the answer, and a right one adds the prize that was on offer.
+  claim if succeeds and move is :guess(title) and (old @round).is_answer(title) {
+    result == :guessed_right(seat, (old @round).prize())
+  } else if succeeds {
+    result is not :guessed_right(_, _)
+  }
 
   // Only a right answer changes a score, and only that of the player who gave it.
   claim if succeeds {
