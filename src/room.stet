@@ -119,16 +119,7 @@ fn Room.start(edit self, now: MonotonicTime, seed: u64) {
 
 fn Room.look(edit self, name: Str) {
   claim succeeds == (old @game is not none)
-
-  // The board is that of the seat with this name, wherever the member is in the list by now.
-  claim if old @game is some(game) {
-    any member in old @members {
-      member.name == name
-        and game.seat_of(name) returns _
-        and wording.look(game, game.seat_of(name), member.style) returns _
-        and @has_told(old self, name, wording.look(game, game.seat_of(name), member.style))
-    }
-  }
+  claim if old @game is some(game) { @has_shown_board(old self, game, name) }
 
   game = @game else fail Refusal.not_started
   style = @members[@position_of(name)].style

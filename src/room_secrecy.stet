@@ -1,6 +1,7 @@
 // Proves that while a round is on, a player's outbox doesn't depend on a secret. Each public
 // function here does one thing at a table and at its twin, which may have other lenses, guesses,
-// marks and answers. Add one for any new way to change a table. Nothing calls this code.
+// marks and answers. A result says that both tables gave the same refusal, or none. Add a function
+// for any new way to change a table. Nothing calls this code.
 part of room
 
 // Whether two tables are the same in all that's public.
@@ -59,28 +60,18 @@ fn Room.refusal_to_handle(
   none
 }
 
-pub fn joining_keeps_secrets(
-  edit room: Room,
-  edit twin: Room,
-  viewer: Str,
-  name: Name,
-) -> ProofOnly<Bool> fails nothing {
+pub fn joining_keeps_secrets(edit room: Room, edit twin: Room, viewer: Str, name: Name) -> Bool
+    fails nothing {
   proved require room.agrees_with(twin), room.tells_same(twin, viewer)
-  claim result
+  claim result and room.agrees_with(twin) and room.tells_same(twin, viewer)
 
-  refusal = room.refusal_to_join(name)
-  twin_refusal = twin.refusal_to_join(name)
-  proof_only(refusal == twin_refusal and room.agrees_with(twin) and room.tells_same(twin, viewer))
+  room.refusal_to_join(name) == twin.refusal_to_join(name)
 }
 
-pub fn ticking_keeps_secrets(
-  edit room: Room,
-  edit twin: Room,
-  viewer: Str,
-  now: MonotonicTime,
-) -> ProofOnly<Bool> fails nothing {
+pub fn ticking_keeps_secrets(edit room: Room, edit twin: Room, viewer: Str, now: MonotonicTime)
+    fails nothing {
   proved require room.agrees_with(twin), room.tells_same(twin, viewer)
-  claim result
+  claim room.gives_nothing_away(twin, viewer)
 
   spec was = room
   spec twin_was = twin
@@ -95,8 +86,6 @@ pub fn ticking_keeps_secrets(
       }
     }
   }
-
-  proof_only(room.gives_nothing_away(twin, viewer))
 }
 
 pub fn leaving_keeps_secrets(
@@ -105,9 +94,9 @@ pub fn leaving_keeps_secrets(
   viewer: Str,
   name: Name,
   now: MonotonicTime,
-) -> ProofOnly<Bool> fails nothing {
+) fails nothing {
   proved require room.agrees_with(twin), room.tells_same(twin, viewer)
-  claim result
+  claim room.gives_nothing_away(twin, viewer)
 
   spec was = room.without(name)
   spec twin_was = twin.without(name)
@@ -135,8 +124,6 @@ pub fn leaving_keeps_secrets(
       }
     }
   }
-
-  proof_only(room.gives_nothing_away(twin, viewer))
 }
 
 pub fn moving_keeps_secrets(
@@ -149,7 +136,7 @@ pub fn moving_keeps_secrets(
   now: MonotonicTime,
   seed: u64,
   twin_seed: u64,
-) -> ProofOnly<Bool> fails nothing {
+) -> Bool fails nothing {
   proved require room.agrees_with(twin), room.tells_same(twin, viewer)
   proved require if room.game is some(game) and twin.game is some(twin_game) {
     every seat, contestant in game.contestants {
@@ -157,7 +144,7 @@ pub fn moving_keeps_secrets(
     }
   }
 
-  claim result
+  claim result and room.gives_nothing_away(twin, viewer)
 
   spec was = room
   spec twin_was = twin
@@ -182,10 +169,39 @@ pub fn moving_keeps_secrets(
     }
   }
 
-  proof_only(refusal == twin_refusal and room.gives_nothing_away(twin, viewer))
+  refusal == twin_refusal
 }
 
-// The two tables get different seeds, so `start` deals them different games.
+// The two tables get different seeds, so they're dealt different games.
+pub fn starting_keeps_secrets(
+  edit room: Room,
+  edit twin: Room,
+  viewer: Str,
+  name: Name,
+  now: MonotonicTime,
+  seed: u64,
+  twin_seed: u64,
+) -> Bool fails nothing {
+  proved require room.agrees_with(twin), room.tells_same(twin, viewer)
+  claim result and room.gives_nothing_away(twin, viewer)
+
+  spec was = room
+  spec twin_was = twin
+  refusal = room.refusal_to_handle(name, :start, now, seed)
+  twin_refusal = twin.refusal_to_handle(name, :start, now, twin_seed)
+  prove refusal == twin_refusal
+  prove if refusal is none { room.gives_nothing_away(twin, viewer) } by {
+    deal_keeps_secrets(was.members.map(member => member.name), was.turn_time, now, seed, twin_seed)
+    if room.game is some(game) and twin.game is some(twin_game) {
+      prove game.agrees_with(twin_game)
+      announcing(was, twin_was, room, twin, viewer, game, twin_game, :round_began)
+    }
+  }
+
+  refusal == twin_refusal
+}
+
+// This covers every other request.
 pub fn asking_keeps_secrets(
   edit room: Room,
   edit twin: Room,
@@ -195,47 +211,27 @@ pub fn asking_keeps_secrets(
   now: MonotonicTime,
   seed: u64,
   twin_seed: u64,
-) -> ProofOnly<Bool> fails nothing {
-  proved require room.agrees_with(twin), room.tells_same(twin, viewer), request is not :play(_)
-  claim result
+) -> Bool fails nothing {
+  proved require room.agrees_with(twin), room.tells_same(twin, viewer)
+  proved require request is not :play(_) | :start
+  claim result and room.gives_nothing_away(twin, viewer)
 
   spec was = room
   spec twin_was = twin
   refusal = room.refusal_to_handle(name, request, now, seed)
   twin_refusal = twin.refusal_to_handle(name, request, now, twin_seed)
   prove refusal == twin_refusal by { cases request }
-  prove if refusal is none and request is :start { room.gives_nothing_away(twin, viewer) } by {
-    names = was.members.map(member => member.name)
-    deal_keeps_secrets(names, was.turn_time, now, seed, twin_seed)
-    if Game(names, was.turn_time, now, seed) returns game
-        and Game(names, was.turn_time, now, twin_seed) returns twin_game {
-      announcing(was, twin_was, room, twin, viewer, game, twin_game, :round_began)
-    }
-  }
-
   prove if refusal is none and request is :look { room.gives_nothing_away(twin, viewer) } by {
     if was.game is some(game) and twin_was.game is some(twin_game) {
-      same_stage(game, twin_game)
-      prove twin_game.seat_of(name) == game.seat_of(name)
-      prove room.agrees_with(twin)
-      prove if name != viewer { room.tells_same(twin, viewer) }
-      prove every position, member in was.members {
-        if member.name == viewer
-            and name == viewer
-            and shows_same(game, twin_game, game.seat_of(viewer)) {
-          room.members[position] == twin.members[position]
-        }
-      } by {
-        prove member == twin_was.members[position]
-      }
+      looking(was, twin_was, room, twin, viewer, name, game, twin_game)
     }
   }
 
   prove if request is :use_style(_) { room.gives_nothing_away(twin, viewer) }
-  proof_only(refusal == twin_refusal and room.gives_nothing_away(twin, viewer))
+  refusal == twin_refusal
 }
 
-// These three carry the rule over each way that a table has of telling its members something.
+// These four carry the rule over each way that a table has of telling its members something.
 proof fn telling(
   was: Room,
   twin_was: Room,
@@ -304,5 +300,36 @@ proof fn departing(
   } by {
     prove member == twin_was.members[position]
     prove twin_game.seat_of(viewer) == game.seat_of(viewer)
+  }
+}
+
+proof fn looking(
+  was: Room,
+  twin_was: Room,
+  room: Room,
+  twin: Room,
+  viewer: Str,
+  name: Str,
+  game: Game,
+  twin_game: Game,
+) {
+  require was.agrees_with(twin_was), was.tells_same(twin_was, viewer)
+  require identical(was.game, game), identical(twin_was.game, twin_game)
+  require room.has_shown_board(was, game, name), twin.has_shown_board(twin_was, twin_game, name)
+
+  claim room.gives_nothing_away(twin, viewer)
+
+  same_stage(game, twin_game)
+  prove twin_game.seat_of(name) == game.seat_of(name)
+  prove room.agrees_with(twin)
+  prove if name != viewer { room.tells_same(twin, viewer) }
+  prove every position, member in was.members {
+    if member.name == viewer
+        and name == viewer
+        and shows_same(game, twin_game, game.seat_of(viewer)) {
+      room.members[position] == twin.members[position]
+    }
+  } by {
+    prove member == twin_was.members[position]
   }
 }

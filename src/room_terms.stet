@@ -38,6 +38,16 @@ spec fn Room.has_told(self, was: Room, name: Str, line: Str) -> Bool {
     }
 }
 
+// The board is that of the seat with this name, wherever the member is in the list by now.
+spec fn Room.has_shown_board(self, was: Room, game: Game, name: Str) -> Bool {
+  any member in was.members {
+    member.name == name
+      and game.seat_of(name) returns _
+      and wording.look(game, game.seat_of(name), member.style) returns _
+      and @has_told(was, name, wording.look(game, game.seat_of(name), member.style))
+  }
+}
+
 spec fn Room.without(self, name: Str) -> Room {
   Room { ..self, members: @members.filter(member => member.name != name) }
 }
