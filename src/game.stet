@@ -372,7 +372,6 @@ fn Game.begin_next_round(edit self) {
   @round = round.deal(@pictures[@round_number], count, @round_number % count, edit @rng)
   @round_number += 1
   for seat, contestant in @contestants {
-    invariant @round.is_fresh((old @round_number) % count)
     invariant every other in 0..count {
       (@round.standing(other) is :guessing) == (other >= seat or not @contestants[other].has_left)
     }

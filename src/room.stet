@@ -172,7 +172,15 @@ pub fn Room.tick(edit self, now: MonotonicTime) {
   }
 
   edit game = @game else return
-  if game.tick(now) is some(event) { @announce(event) }
+  spec was = game
+  event = game.tick(now) else return
+
+  // Without this step, the proof takes the longer search.
+  prove if after_tick(was, now) returns (next, happened) {
+    identical(next, game) and happened == event
+  }
+
+  @announce(event)
 }
 
 fn Room.announce(edit self, event: Event) {

@@ -110,7 +110,6 @@ pub fn leaving_keeps_secrets(
   prove was.tells_same(twin_was, viewer)
   room.leave(name, now)
   twin.leave(name, now)
-  prove if was.game is none { room.agrees_with(twin) }
   prove room.gives_nothing_away(twin, viewer) by {
     if was.game is some(game)
         and twin_was.game is some(twin_game)
@@ -189,11 +188,11 @@ pub fn starting_keeps_secrets(
   spec twin_was = twin
   refusal = room.refusal_to_handle(name, :start, now, seed)
   twin_refusal = twin.refusal_to_handle(name, :start, now, twin_seed)
-  prove refusal == twin_refusal
   prove if refusal is none { room.gives_nothing_away(twin, viewer) } by {
+    // Any two deals agree, and the rest is as for any other event.
     deal_keeps_secrets(was.members.map(member => member.name), was.turn_time, now, seed, twin_seed)
     if room.game is some(game) and twin.game is some(twin_game) {
-      prove game.agrees_with(twin_game)
+      prove game.agrees_with(twin_game)  // Without this, the proof takes the longer search.
       announcing(was, twin_was, room, twin, viewer, game, twin_game, :round_began)
     }
   }
@@ -220,7 +219,7 @@ pub fn asking_keeps_secrets(
   spec twin_was = twin
   refusal = room.refusal_to_handle(name, request, now, seed)
   twin_refusal = twin.refusal_to_handle(name, request, now, twin_seed)
-  prove refusal == twin_refusal by { cases request }
+  prove refusal == twin_refusal
   prove if refusal is none and request is :look { room.gives_nothing_away(twin, viewer) } by {
     if was.game is some(game) and twin_was.game is some(twin_game) {
       looking(was, twin_was, room, twin, viewer, name, game, twin_game)

@@ -78,13 +78,9 @@ pub proof fn play_keeps_secrets(
     prove (outcome is :accepted(_)) == (twin_outcome is :accepted(_))
     prove outcome == twin_outcome by { cases move }
     prove next.round.panes == twin_next.round.panes by { cases move }
-    prove next.round.turns_taken == twin_next.round.turns_taken by { cases move }
-    prove next.round.has_agreeing_players(twin_next.round) by { cases move }
-    prove next.round.follows(game.round) by { cases move }
-    prove twin_next.round.follows(twin.round) by { cases twin_move }
-    prove if game.round.is_over() { next.round.is_over() }
+    prove next.round.turns_taken == twin_next.round.turns_taken
+    prove next.round.has_agreeing_players(twin_next.round)
     same_mover(game.round, twin.round, next.round, twin_next.round)
-    prove next.contestants == twin_next.contestants by { cases move }
     same_stage(next, twin_next)
   }
 }
@@ -120,7 +116,14 @@ pub proof fn tick_keeps_secrets(game: Game, twin: Game, now: MonotonicTime) {
     prove event == twin_event
     prove next.contestants == twin_next.contestants
     prove next.round.has_agreeing_players(twin_next.round) by { cases game.stage() }
-    prove next.round.agrees_with(twin_next.round) by { cases game.stage() }
+
+    // The stages are taken one by one, or the proof takes the longer search.
+    prove if game.stage() is :turn(_, _) { next.round.agrees_with(twin_next.round) } by {
+      same_mover(game.round, twin.round, next.round, twin_next.round)
+    }
+
+    prove if game.stage() is :between_rounds { next.round.agrees_with(twin_next.round) }
+    prove next.round.agrees_with(twin_next.round)
     same_stage(next, twin_next)
   }
 }
