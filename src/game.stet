@@ -217,6 +217,15 @@ pub fn Game.play(edit self, seat: Seat, move: Move, now: MonotonicTime) -> Event
 
   claim if move is not :slide(_, _, _) { @round.panes == (old @round).panes }
 
+  // A slide or a pass costs a turn, a guess costs a guess, and a fold costs the round.
+  claim if succeeds {
+    @round.turns_taken
+        == (old @round).turns_taken + (if move is :slide(_, _, _) | :pass { 1 } else { 0 })
+      and @round.guesses_left(seat)
+        == (old @round).guesses_left(seat) - (if move is :guess(_) { 1 } else { 0 })
+      and if move is :fold { @round.standing(seat) is :out }
+  }
+
   // A guess is judged against the answer, and a right one adds the prize that was on offer.
   claim if succeeds and move is :guess(title) and (old @round).is_answer(title) {
     result == :guessed_right(seat, (old @round).prize())

@@ -187,6 +187,12 @@ fn Room.announce(edit self, event: Event) {
   claim old @game is some(game) and @has_announced(old self, game, event)
 
   @tell_each((game, seat, style) => wording.announcement(game, event, seat, style))
+
+  // Without this step, the proof takes the longer search.
+  prove @game is some(game) and every was in old @members {
+    wording.announcement(game, event, game.seat_of(was.name), was.style) returns _
+  }
+
   @clear_finished_game()
 }
 

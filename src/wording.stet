@@ -37,7 +37,7 @@ pub fn look(game: Game, seat: Seat, style: Style) -> Text {
 }
 
 // The unveiling, if the round is over, and then what the game is waiting for.
-pub fn aftermath(game: Game, seat: Seat, style: Style) -> Text {
+fn aftermath(game: Game, seat: Seat, style: Style) -> Text {
   solution = game.round.solution() else return prompt(game, seat)
   "{unveiling(game, solution, style)}\n{prompt(game, seat)}"
 }
