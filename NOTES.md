@@ -7,6 +7,7 @@
 - **Are players told a mark's color?** Not during a round. It would tell them what every pane would show, and nobody would need to slide one.
 - **Does a guess have to wait for the player's turn?** Here it doesn't, so a rival can use what your move has just shown.
 - **Is closing a quiet connection "putting out for silence"?** Here it isn't, so rule 8 is about rounds, and the limit on a quiet connection, below, gives no warning. With turns of about 15 minutes or more, it can drop someone who named a picture at once before they've missed a turn of the next round.
+- **Must a deal stand up to someone who attacks its random numbers?** Here it needn't, so rule 4 is about what a player is told. The noise that they see comes from the same seed as the lenses and the pictures, by a generator that isn't cryptographic.
 
 ## Rules that must always hold
 1. I see a mark exactly when some of its color passes through every pane above it and my lens.

@@ -51,17 +51,44 @@ A picture is worth 100, less 3 for each turn taken and 5 for each right answer s
 If you run out of time on two of your turns in a round, with no slide, pass or guess of yours accepted in between, you're out of that round, as if you had folded. You're warned after the first. A wrong guess keeps you in, on anyone's turn, but `look`, a refused move and a free guess don't. You keep your seat and your total, and begin the next round with no misses. So a player who sends nothing costs the others two turn times at most in a round. The server can't tell thinking from absence, though, and a slow player who keeps moving can still use every turn.
 
 ## What's proved
+**Seeing**
 - The view that's worked out for a seat shows a mark exactly when some of its color passes every pane above it and that seat's lens. Every other square is a space, so taking the filtered marks away would change nothing in it.
 - The stacking order of the panes never changes a view.
-- Panes stay on the board. In a round only a slide moves one, and a slide is accepted exactly when it's that seat's turn and the pane has room.
-- A move or a guess that the game refuses changes nothing, not even its clock.
-- In a round, a seat gets three guesses at most, and scores once at most. A right answer earns more than nothing, and less than every earlier one.
-- The turn never rests with a seat that has scored or dropped out.
-- A missed turn is used up. It marks its player as warned, or puts them out if they already were, and until the last call the clock puts out nobody else. Nobody is dealt in warned, and only a player's own accepted slide, pass or guess clears their warning, which it always does.
+- The board that goes into a player's outbox, at the start of a round, after a slide or for `look`, is drawn from their own seat's view and lens, whoever has left. The drawing itself is only tested.
+- No two seats have the same lens. Each passes two of red, green and blue, except the opener's at a table of four, which passes one. The lenses, the marks and the answer don't change during a round.
+
+**Secrets**
+- While a round is on, what goes into a player's outbox doesn't depend on a rival's lens, the words that were guessed, the answer, a later picture, or a mark that's filtered out. Take two tables that differ only in those, and let anyone join, leave, start, move, look, change color or run out of time at both. If each guess is right, wrong or repeated at both alike, and the player's own lens and view are the same, they get the same bytes and the same refusals.
+- The two tables also go on having the same panes, turns, deadlines, standings and totals.
+
+**Moving**
+- Panes stay on the board. In a round only a slide moves one, and a slide is accepted exactly when it's that seat's turn and the pane has room. It moves the named pane by that many squares in that direction, and leaves the other two.
+- A move is made once, from the seat of the player who asked. If it's refused, the game doesn't change, not even its clock, and nobody else hears of it.
+- Players are seated in the order that they sat down. Turns go round in that order, and skip just those who have scored or dropped out. A slide, a pass or a miss uses one turn, and nothing else does.
+
+**Scoring**
+- In a round, a seat gets three guesses at most, and scores once at most. Only the third wrong guess puts it out. A right answer earns more than nothing, and less than every earlier one.
+- A right answer adds the prize on offer to its player's total, and nothing else changes a total. The winners are those who stayed, and whom nobody who stayed has beaten.
+
+**Waiting**
+- A turn or a last call gets exactly one turn time, which no move or departure lengthens. The first check of the clock after its deadline ends it, and no earlier one does.
+- A seat is waited for twice at most in a round, counting the last call, unless its own player moves. This is proved as a count that starts at two, drops with each wait, and can't be raised by anyone else.
+- A missed turn is used up. It warns its player, in their outbox alone, or puts them out if they were warned already, and until the last call the clock puts out nobody else. Nobody is dealt in warned, and only a player's own accepted slide, pass or guess clears their warning, which it always does.
+- Someone who leaves is out of that round and every later one, and a game with one player left is over.
+
+## Where the proofs stop
+- They begin with a request that has been read, and a player's name, and they end at that player's outbox. They say nothing of a call that panics.
+- The proof about outboxes stops when the round ends, and says nothing of how long a reply takes. It's proved a step at a time, for each way that a table can change today, so a new way needs a proof of its own in src/room_secrecy.stet.
+- It says what a player is told, and not what they could work out. A rival's slides hint at their lens. And one 64-bit seed makes a game's pictures, lenses and noise, by a generator that isn't meant to resist someone who sets out to recover the seed from the noise.
 
 ## What's only tested
-- Drawing a view as text, in color or not, and sending it to the right player.
-- That lenses, guesses and the answer stay secret until the round ends.
-- Reading commands, dealing lenses, hiding the picture, the totals over a game and its winner.
-- That a warning is sent to its player alone, and that a silence costs two turn times at most in a round.
-- Deadlines, leaving, players who act at the same moment or stop reading, and shutting down.
+- Drawing a view as text, in color or not. Generated boards, panes and lenses are compared with the spec's rule, square by square.
+- That each connection acts under its own name and is sent its own outbox, with nothing secret added on the way.
+- Reading commands, the wording of the news and the unveiling, and the size of a prize.
+- Hiding the picture, that no picture comes twice in a game, and that deals differ from one table to the next.
+- That the clock is checked, and that a lost connection gives up its seat.
+- Joining, players who act at the same moment or stop reading, and shutting down.
+
+## What's checked as it runs
+- A name's letters and length, a slide's distance and `--turn-time` are checked as they're read.
+- That whoever acts at a table sits there is checked on every call, and so is any index or sum that isn't proved safe. A failure undoes that change to the tables.
