@@ -76,8 +76,8 @@ pub proof fn play_keeps_secrets(
   if after_play(game, seat, move, now) returns (next, outcome)
       and after_play(twin, seat, twin_move, now) returns (twin_next, twin_outcome) {
     prove (outcome is :accepted(_)) == (twin_outcome is :accepted(_))
-    prove outcome == twin_outcome by { cases move }
-    prove next.round.panes == twin_next.round.panes by { cases move }
+    prove outcome == twin_outcome
+    prove next.round.panes == twin_next.round.panes
     prove next.round.turns_taken == twin_next.round.turns_taken
     prove next.round.has_agreeing_players(twin_next.round)
     same_mover(game.round, twin.round, next.round, twin_next.round)
