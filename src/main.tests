@@ -304,6 +304,34 @@ test "a player may wait out a slow round, but can't hold a seat forever" with sc
 
 const warning = "Miss your next turn too, and you're out of this round.\n"
 
+test "a player who waited long for a rival is warned like anyone else" with scenarios {
+  with_server(() => {
+    seat(["ann"])
+    wait(78m + 30s)
+    seat(["bob"])
+    _ = send("bob", "start\n")
+    _ = receive("ann")
+    wait(45s)
+    expect receive("ann")
+      == "ann runs out of time.\n{warning}The picture is worth 97. Turn 2 of 24: bob's move.\n"
+  })
+}
+
+test "naming a picture at once in a slow game doesn't cost the next round" with scenarios {
+  scenarios.run(main, settings: ["--listen", "127.0.0.1:8090", "--turn-time", "1h"], () => {
+    start(["ann", "bob"])
+    _ = send("ann", "guess {study("ann")[0]}\n")
+    for _ in 0..24 {
+      wait(59m)
+      _ = send("bob", "pass\n")
+    }
+
+    wait(2h + 59m)
+    expect receive("ann").ends_with("Turn 2 of 24: YOUR move.\n")
+    expect send("ann", "pass\n").starts_with("ann passes.\n")
+  })
+}
+
 test "a silent player is out after two turns, and is dealt in again" with scenarios {
   with_server(() => {
     start(["ann", "bob"])
