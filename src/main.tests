@@ -332,6 +332,45 @@ test "naming a picture at once in a slow game doesn't cost the next round" with 
   })
 }
 
+type Minutes = Int where 0 <= it <= 120
+type Quarters = Int where 0 <= it <= 8
+type Deed = pass | fold | look
+
+// Ann waits for her rivals, who each act after some quarters of a turn. Then nobody says anything.
+test "whoever is dealt in hears the game out, however long they've been quiet" (
+  wait_for_rivals: Minutes,
+  deeds: [(Quarters, Deed); 6],
+) with scenarios {
+  turn_time = each(1s, 45s, 15m, 1h)
+  scenarios.run(
+    main,
+    settings: ["--listen", "127.0.0.1:8090", "--turn-time", "{turn_time}"],
+    () => {
+      seat(["ann"])
+      wait(1m * wait_for_rivals)
+      if write_bytes("ann", "", 200ms).is_closed() {
+        expect wait_for_rivals > 60
+        return
+      }
+
+      start(["bob", "cy"])
+      var heard = [Text(""), Text(""), Text("")]
+      for i, (quarters, deed) in deeds {
+        wait(turn_time * quarters / 4)
+        heard[1 + i % 2] += send(["bob", "cy"][i % 2], "{deed.name}\n")
+      }
+
+      // Three rounds have two missed turns for each player, and a break.
+      wait((turn_time * 7 + 15s) * 3)
+      for seat, player in ["ann", "bob", "cy"] {
+        expect (heard[seat] + receive(player)).contains(
+          "Game over: ann and bob and cy share the win"
+        )
+      }
+    },
+  )
+}
+
 test "a silent player is out after two turns, and is dealt in again" with scenarios {
   with_server(() => {
     start(["ann", "bob"])
