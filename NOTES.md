@@ -6,7 +6,6 @@
 - **Which lens does a fourth player get?** Only three tints pass two of red, green and blue. So that no two seats see alike, at a table of four the player who opens a round gets a red, green or blue lens. Everyone opens one round.
 - **Are players told a mark's color?** Not during a round. It would tell them what every pane would show, and nobody would need to slide one.
 - **Does a guess have to wait for the player's turn?** Here it doesn't, so a rival can use what your move has just shown.
-- **Is closing a quiet connection "putting out for silence"?** Here it isn't, so rule 8 is about rounds, and the limit on a quiet connection, below, gives no warning. With turns of about 15 minutes or more, it can drop someone who named a picture at once before they've missed a turn of the next round.
 - **Must a deal stand up to someone who attacks its random numbers?** Here it needn't, so rule 4 is about what a player is told. The noise that they see comes from the same seed as the lenses and the pictures, by a generator that isn't cryptographic.
 
 ## Rules that must always hold
@@ -32,5 +31,5 @@
 - Everyone is told that a guess was right or wrong, but not what it was.
 - A game goes on without a player who leaves, and ends when only one is left. Someone who has left can't win, and equal totals share the win.
 - With `color on`, a square is tinted by the panes and the lens. Marks show their own colors only when the picture is unveiled.
-- A connection is closed if it sends a line of over 256 bytes, or falls 64 KB behind in reading. So is one that's silent for 5 minutes before it sits down, or afterward for an hour more than a round can last.
+- A connection is closed if it sends a line of over 256 bytes, or falls 64 KB behind in reading. So is one that's silent for 5 minutes before it sits down, or afterward for an hour and 25 turn times. Nobody is disconnected for silence during a game, so a player who passes that limit in one is let go when it ends.
 - Nothing is saved, so stopping the server ends its games.

@@ -82,6 +82,10 @@ pub fn Place.has_output(self) -> Bool {
   shared_state.read(Shared, hall => hall.rooms.at(@table).has_output(@player))
 }
 
+pub fn Place.is_in_game(self) -> Bool {
+  shared_state.read(Shared, hall => hall.rooms.at(@table).has_game())
+}
+
 pub fn Place.take_outbox(self) -> Outbox {
   shared_state.change(Shared, (hall, _) => hall.rooms.at_to_edit(@table).take_outbox(@player))
 }

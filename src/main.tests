@@ -297,8 +297,39 @@ test "a player may wait out a slow round, but can't hold a seat forever" with sc
 
     wait(24m)
     expect not write_bytes("ann", "", 1s).is_closed()
-    wait(3h)
-    expect receive("ann").ends_with("You've been quiet for too long. Goodbye.\n")
+
+    // The last call has 36 minutes left, and each of the other rounds has four missed turns.
+    wait(12h + 30m, jumps: 10_000)
+    expect not write_bytes("ann", "", 1s).is_closed()
+    wait(15m)
+    expect receive("ann")
+      .ends_with("Type start to play again.\nYou've been quiet for too long. Goodbye.\n")
+  })
+}
+
+test "games that others keep starting don't keep an absent player's seat" with scenarios {
+  with_server(() => {
+    seat(["ann", "bob"])
+    for _ in 0..6 {
+      expect send("bob", "start\n").ends_with("Turn 1 of 24: ann's move.\n")
+      wait(15m)
+    }
+
+    expect receive("bob").ends_with("Type start to play again.\nann has left.\n")
+  })
+}
+
+test "a quiet player whose time is up as a game starts is either in it or gone" with scenarios {
+  with_server(() => {
+    _ = receive("ann")
+    joined_at = checkpoint().at
+    seat(["ann"])
+    wait(70m)
+    seat(["bob"])
+    wait(78m + 45s - Duration.from_ms(checkpoint().at - joined_at + each(-2..=2)))
+    reply = simulate(only: [], () => send("bob", "start\n"))
+    expect reply == "ann has left.\nA game needs at least two players.\n"
+      or reply.ends_with("Turn 1 of 24: ann's move.\n")
   })
 }
 
@@ -361,7 +392,7 @@ test "whoever is dealt in hears the game out, however long they've been quiet" (
       }
 
       // Three rounds have two missed turns for each player, and a break.
-      wait((turn_time * 7 + 15s) * 3)
+      wait((turn_time * 7 + 15s) * 3, jumps: 1000)
       for seat, player in ["ann", "bob", "cy"] {
         expect (heard[seat] + receive(player)).contains(
           "Game over: ann and bob and cy share the win"

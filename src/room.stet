@@ -52,6 +52,8 @@ pub fn Room.new(turn_time: Duration) -> Room { Room { turn_time } }
 
 pub fn Room.is_empty(self) -> Bool { @members.is_empty() }
 
+pub fn Room.has_game(self) -> Bool { @game is not none }
+
 pub fn Room.join(edit self, name: Name) fails Refusal {
   if @game is not none { fail Refusal.table_busy }
   if @members.size >= max_players { fail Refusal.table_full }

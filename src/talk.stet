@@ -22,9 +22,8 @@ pub fn handle_connection(edit connection: Connection, turn_time: Duration) {
   connection.send(help.welcome)
   place = find_place(edit connection) else return
 
-  // Someone who names a picture at once has nothing to say for a whole round.
-  connection.idle_timeout = 1h + turn_time * (round.max_turns + 1)
-  play(edit connection, place)
+  // Someone who names the last picture at once is quiet for a whole round, and may want a rematch.
+  play(edit connection, place, quiet_limit: 1h + turn_time * (round.max_turns + 1))
 }
 
 // Returns none if the player quits without sitting down. People make typing mistakes, so a bad
@@ -56,12 +55,15 @@ fn find_place(edit connection: Connection) -> Place? {
 }
 
 // Every reply goes through the outbox, so that none overtakes the news that explains it.
-fn play(edit connection: Connection, place: Place) {
+fn play(edit connection: Connection, place: Place, quiet_limit: Duration) {
   loop {
     outbox = place.take_outbox()
     connection.send(outbox.text)
     if outbox.is_last { return }
 
+    // A game has its own rule for silence, and always ends. Both its start and its end are news, so
+    // they bring this loop round.
+    connection.idle_timeout = if place.is_in_game() { forever } else { quiet_limit }
     connection.mark_idle()
     line = connection.read_line_or(max_line_size, place.on_output(), () => place.has_output())
       else continue
