@@ -1,3 +1,5 @@
+import ./pane { Pane }
+
 fn marks_of(hidden: Board) -> Int {
   hidden.rows.sum(row => row.count(square => square is not none))
 }
@@ -33,4 +35,19 @@ test "each half has every key, and no column has one twice" (seed: u32) {
   [top, bottom] = choose_keys(edit rng).patches
   expect Primary.all.all(key => top.has(key) and bottom.has(key))
   for i in 0..3 { expect top[i] != bottom[i] }
+}
+
+fn opening_glyphs(picture: Picture, edit rng: Rng) -> Set<u8> {
+  stack = [Pane(:red), Pane(:green), Pane(:blue)]
+  lens = color.all_but(Primary.all[rng.below(3)])
+  view = hide(picture, edit rng).noisy.view(stack, lens)
+  Set.of(view.rows.flat_map(row => row.filter(glyph => glyph != ' ')))
+}
+
+test "a + on the board doesn't have to be the cat's whiskers" {
+  var rng = random.new(1)
+  anchor = gallery.pictures[0]
+  expect anchor.lines.all(line => not line.has('+'))
+  boards = List.filled_by(100, _ => opening_glyphs(anchor, edit rng))
+  expect boards.any(glyphs => glyphs.has('+'))
 }
