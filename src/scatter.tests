@@ -51,3 +51,22 @@ test "a + on the board doesn't have to be the cat's whiskers" {
   boards = List.filled_by(100, _ => opening_glyphs(anchor, edit rng))
   expect boards.any(glyphs => glyphs.has('+'))
 }
+
+// Someone who went by one character, and knew its likeliest picture, would still mostly be wrong.
+test "no character on an opening board gives the picture away" (seed: u32) {
+  var rng = random.new(seed), sightings = Map<u8, List<Text>>()
+  for picture in gallery.pictures {
+    for _ in 0..40 {
+      for glyph in opening_glyphs(picture, edit rng) {
+        sightings.get_or_insert(glyph, []).push(picture.title)
+      }
+    }
+  }
+
+  telltales = sightings.filter_map((glyph, titles) => {
+    likeliest = titles.chunks_by(title => title[..]).map(run => run.size).max() else 0
+    if likeliest * 4 > titles.size { Char(glyph) } else { none }
+  })
+
+  expect telltales == []
+}
