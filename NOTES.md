@@ -23,6 +23,7 @@
 - Nobody can join a game that has started, even after losing their connection to it.
 - Players move in the order that they sat down, and the opening turn goes round from one round to the next.
 - Lenses are dealt afresh each round, and shown to everyone when it ends. No picture comes twice in a game.
+- The noise uses the same characters as the pictures, and about as often, whichever picture is hidden.
 - Each round begins with the three panes stacked in the middle. A slide that would cross the edge is refused, and the player keeps the turn.
 - A pass uses up a turn, and so does running out of time. The last call is as long as a turn, and there are 10 seconds between rounds. The server notices a deadline up to a quarter of a second late.
 - Everyone is told of a missed turn, but only the player who missed it is warned, even if they have no turn left to miss. The second miss uses up a turn like the first.

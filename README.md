@@ -85,7 +85,7 @@ If you run out of time on two of your turns in a round, with no slide, pass or g
 - Drawing a view as text, in color or not. Generated boards, panes and lenses are compared with the spec's rule, square by square.
 - That each connection acts under its own name and is sent its own outbox, with nothing secret added on the way.
 - Reading commands, the wording of the news and the unveiling, and the size of a prize.
-- Hiding the picture, that no picture comes twice in a game, and that deals differ from one table to the next.
+- Hiding the picture, that no one character gives it away, that no picture comes twice in a game, and that deals differ from one table to the next.
 - That the clock is checked, that a lost connection gives up its seat, and that a quiet one is never closed during a game.
 - Joining, players who act at the same moment or stop reading, and shutting down.
 

@@ -25,6 +25,10 @@ pub fn Picture.width(self) -> Int { @lines.map(line => line.size).max() else 0 }
 
 pub fn Picture.height(self) -> Int { @lines.size }
 
+pub fn Picture.glyphs(self) -> List<u8> {
+  @lines.flat_map(line => line.bytes.filter(byte => byte != ' '))
+}
+
 pub fn titles() -> List<Text> { pictures.map(picture => picture.title).sorted() }
 
 // The title of the picture that `word` names, if any does.

@@ -16,8 +16,9 @@ const noise_chance = 0.9   // that a square outside the picture gets a mark
 const stray_chance = 0.04  // that a mark of noise contains the key after all
 const run_chance = 0.3     // that noise repeats the glyph to its left, as a picture's lines do
 
-// The noise is the same for every picture, so that it's no clue to which one is hidden.
-const noise_glyphs = `___---|||///\\\..''(())==o`
+// The noise is made of all the pictures' marks, so that it's no clue to which one is hidden, and no
+// mark stands out from it.
+const noise_glyphs: List<u8> = gallery.pictures.flat_map(picture => picture.glyphs())
 
 type Keys { patches: [[Primary; 3]; 2] }
 
