@@ -30,6 +30,9 @@ pub type Room { turn_time: Duration, members: List<Member> = [], game: Game? = n
     every other in 0..position { @members[other].name != member.name }
   }
 
+  // The members stay in the order that they sat down, which is how `start` seats them.
+  claim every method except [join, leave, refusal_to_join] { @names() == (old self).names() }
+
   // Everyone at the table has a seat in its game, and hasn't left it.
   claim if @game is some(game) {
     every member in @members {
@@ -55,6 +58,11 @@ pub fn Room.is_empty(self) -> Bool { @members.is_empty() }
 pub fn Room.has_game(self) -> Bool { @game is not none }
 
 pub fn Room.join(edit self, name: Name) fails Refusal {
+  claim succeeds
+    == (old @game is none and (old @members).size < 4 and not (old self).names().has(name))
+  claim if fails { identical(self, old self) }
+  claim if succeeds { @game is none and @names() == (old self).names() + [name] }
+
   if @game is not none { fail Refusal.table_busy }
   if @members.size >= max_players { fail Refusal.table_full }
   if @members.any(member => member.name == name) { fail Refusal.name_taken }
