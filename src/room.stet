@@ -102,6 +102,9 @@ pub fn Room.handle(edit self, name: Str, request: Request, now: MonotonicTime, s
   claim if fails { identical(self, old self) }
   claim if Game.play failed _ { @is_same_but_for(name, old self) }
 
+  // Only a start or a move touches the game, or reaches anyone else.
+  claim if request is not :start | :play(_) { @is_same_but_for(name, old self) }
+
   match request {
     :start => @start(now, seed)
     :look => @look(name)
