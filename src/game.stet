@@ -103,7 +103,7 @@ spec fn Game.kept_time(self, was: Game, now: MonotonicTime) -> Bool {
 }
 
 // Whether a round has just been dealt. Its first turn is one of the opener's two waits.
-spec fn Game.began_round_at(self, now: MonotonicTime) -> Bool {
+pub spec fn Game.began_round_at(self, now: MonotonicTime) -> Bool {
   @stage() is :turn(opener, 1) and @waits_left(opener) == 1 and @deadline == now + @turn_time
 }
 

@@ -24,6 +24,7 @@ type Member { name: Name, style: Style = :plain, outbox: Outbox = Outbox {} }
 
 pub type Room { turn_time: Duration, members: List<Member> = [], game: Game? = none }
   claim @members.size <= max_players
+  claim every method { @turn_time == old @turn_time }
 
   // A name finds just one outbox.
   claim every position, member in @members {
@@ -72,7 +73,6 @@ pub fn Room.join(edit self, name: Name) fails Refusal {
 }
 
 pub fn Room.leave(edit self, name: Str, now: MonotonicTime) {
-  claim @turn_time == old @turn_time
   claim @members.map(member => member.name)
     == (old self).without(name).members.map(member => member.name)
   claim if old @game is none { @game is none } else { Game.leave called }
@@ -97,6 +97,9 @@ pub fn Room.handle(edit self, name: Str, request: Request, now: MonotonicTime, s
   claim before Game.play(game, seat, move, at) {
     game.contestants[seat].name == name and request == :play(move) and at == now
   }
+
+  // The first turn of a game gets one turn time, like any other.
+  claim if succeeds and request is :start { @game is some(game) and game.began_round_at(now) }
 
   // A refusal costs its player nothing, and nobody else hears of it.
   claim if fails { identical(self, old self) }
