@@ -336,6 +336,9 @@ pub fn Round.guess(edit self, seat: Seat, title: Str) -> Verdict {
       and (result is :right(_)) == (title == @title)
   }
 
+  // What's remembered is the word that was guessed, so a refusal to repeat one tells nothing new.
+  claim if succeeds { @players[seat].guesses == player.guesses + [title] }
+
   // Only the third wrong guess puts a player out.
   claim if succeeds and result is :wrong {
     @players[seat].standing == if player.guesses.size == 2 { :out } else { :guessing }
