@@ -55,7 +55,7 @@ If you run out of time on two of your turns in a round, with no slide, pass or g
 - The view that's worked out for a seat shows a mark exactly when some of its color passes every pane above it and that seat's lens. Every other square is a space, so taking the filtered marks away would change nothing in it.
 - The stacking order of the panes never changes a view.
 - The board that goes into a player's outbox, at the start of a round, after a slide or for `look`, is drawn from their own seat's view and lens, whoever has left. The drawing itself is only tested.
-- No two seats have the same lens. Each passes two of red, green and blue, except the opener's at a table of four, which passes one. The lenses, the marks and the answer don't change during a round.
+- No two seats have the same lens. Each passes two of red, green and blue, except that at a table of four the seat that's due to open the round gets one that passes just one, even if its player has left. The lenses, the marks and the answer don't change during a round.
 
 **Secrets**
 - While a round is on, what goes into a player's outbox doesn't depend on a rival's lens, the words that were guessed, the answer, a later picture, or a mark that's filtered out. Take two tables that differ only in those, and let anyone join, leave, start, move, look, change color or run out of time at both. If each guess is right, wrong or repeated at both alike, and the player's own lens and view are the same, they get the same bytes and the same refusals.
@@ -63,7 +63,8 @@ If you run out of time on two of your turns in a round, with no slide, pass or g
 
 **Moving**
 - Panes stay on the board. In a round only a slide moves one, and a slide is accepted exactly when it's that seat's turn and the pane has room. It moves the named pane by that many squares in that direction, and leaves the other two.
-- A move is made once, from the seat of the player who asked. If it's refused, the game doesn't change, not even its clock, and nobody else hears of it.
+- A move is made once, from the seat of the player who asked. If it's refused, the game doesn't change, not even its clock, and nobody else hears of it. The same goes for looking, and for changing color.
+- A table admits a player exactly when it has no game on, a seat is free and nobody there has that name.
 - Players are seated in the order that they sat down. Turns go round in that order, and skip just those who have scored or dropped out. A slide, a pass or a miss uses one turn, and nothing else does.
 
 **Scoring**
@@ -87,7 +88,7 @@ If you run out of time on two of your turns in a round, with no slide, pass or g
 - Reading commands, the wording of the news and the unveiling, and the size of a prize.
 - Hiding the picture, that no one character gives it away, that no picture comes twice in a game, and that deals differ from one table to the next.
 - That the clock is checked, that a lost connection gives up its seat, and that a quiet one is never closed during a game.
-- Joining, players who act at the same moment or stop reading, and shutting down.
+- Finding a table by its name, players who act at the same moment or stop reading, and shutting down.
 
 ## What's checked as it runs
 - A name's letters and length, a slide's distance and `--turn-time` are checked as they're read.
