@@ -63,13 +63,16 @@ pub fn Room.join(edit self, name: Name) fails Refusal {
     == (old @game is none and (old @members).size < 4 and not (old self).names().has(name))
   claim if fails { identical(self, old self) }
   claim if succeeds { @game is none and @names() == (old self).names() + [name] }
+  claim if succeeds and wording.has_sat_down(name, @names()) returns line {
+    @members[(old @members).size].was_told(Member { name }, line)
+      and every position, was in old @members { @members[position].was_told(was, line) }
+  }
 
   if @game is not none { fail Refusal.table_busy }
   if @members.size >= max_players { fail Refusal.table_full }
   if @members.any(member => member.name == name) { fail Refusal.name_taken }
   @members.push(Member { name })
-  @tell_everyone("{name} sits down. At the table: {@names().join(", ")}.")
-  if @members.size >= min_players { @tell_everyone("Type start when everyone's here.") }
+  @tell_everyone(wording.has_sat_down(name, @names()))
 }
 
 pub fn Room.leave(edit self, name: Str, now: MonotonicTime) {

@@ -22,6 +22,11 @@ pub fn announcement(game: Game, event: Event, seat: Seat, style: Style) -> Text 
   "{headline}\n{board_for(game, seat, style)}\n{next}"
 }
 
+pub fn has_sat_down(name: Str, names: [Text]) -> Text {
+  line = "{name} sits down. At the table: {names.join(", ")}."
+  if names.size < round.min_players { line } else { "{line}\nType start when everyone's here." }
+}
+
 pub fn has_left(name: Str) -> Text { "{name} has left." }
 
 // All that one seat is told when a rival has left the game. No picture is unveiled twice.
