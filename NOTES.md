@@ -1,14 +1,7 @@
 # Notes
 
 ## Open questions about the spec
-- **Is the picture covered by the noise, or mixed into it?** The spec says "beneath", but also that a mark is visible exactly when its color gets through. So no mark covers another: a square holds one mark at most, and the noise fills the squares that the picture leaves free.
-- **What does a pane let through?** Here, only its own color, so where two panes overlap everyone sees nothing.
-- **Which lens does a fourth player get?** Only three tints pass two of red, green and blue. So that no two seats see alike, at a table of four the player who opens a round gets a red, green or blue lens. Everyone opens one round.
-- **Are players told a mark's color?** Not during a round. It would tell them what every pane would show, and nobody would need to slide one.
-- **Does a guess have to wait for the player's turn?** Here it doesn't, so a rival can use what your move has just shown.
-- **Must a picture be hidden from a program, or only from a person?** Here only from a person. There are 32 pictures, and most of the board is uncovered from the start, so a short script that tries each picture in each position names it before any slide. Stopping that would take another game, such as one whose pictures are bent afresh at each deal.
-- **Must a table keep strangers out?** Here it doesn't. Anyone who knows its name can take a free seat and start a game, and one person can take two seats, for two lenses and six guesses. A password would keep out the strangers.
-- **Must a deal stand up to someone who attacks its random numbers?** Here it needn't, so rule 4 is about what a player is told. The noise that they see comes from the same seed as the lenses and the pictures, by a generator that isn't cryptographic. Trying all of its 2^64 seeds would take one core over a century, and nobody has looked for a shortcut.
+None.
 
 ## Rules that must always hold
 1. I see a mark exactly when some of its color passes through every pane above it and my lens.
@@ -19,10 +12,21 @@
 6. Nobody gets more than three guesses at a picture or scores twice for it, and an earlier right answer always earns more than a later one.
 7. A player who sends nothing costs me two turn times at most in a round, and one who leaves can't hold up my game.
 8. I'm never put out of a round for silence unless I was warned and then missed my next turn too, with no slide, pass or guess accepted in between.
+9. Nobody else is ever told my key. Nobody sees or plays from my seat without it, and only one connection has my seat at a time.
+10. Dropping and coming back in time, however often, leaves the game just as if I had sat silent. It never gives me a guess, a new lens, points or time, and never clears my warning.
+11. A rival who's away costs me no more time than a silent one.
 
 ## Other rules
+- No mark covers another. A square holds one mark at most, and the noise fills the squares that the picture leaves free.
+- A pane passes only its own color, so where two panes overlap everyone sees nothing.
+- A lens passes two of red, green and blue. There are only three of those, so at a table of four the player who opens a round gets a red, green or blue lens. Everyone opens one round.
+- Players aren't told a mark's color during a round, since that would tell them what every pane would show.
+- A guess needn't wait for the player's turn, so a rival can use what your move has just shown.
+- A picture is hidden from people, but not from programs. A short script that tries each of the 32 pictures in each position names it before any slide.
+- Anyone who knows a table's name can take a free seat there and start a game. One person can take two seats, for two lenses and six guesses.
+- A deal needn't stand up to someone who attacks its random numbers, so rule 4 is about what a player is told. The noise, the lenses and the pictures come from one 64-bit seed, by a generator that isn't cryptographic. Keys don't come from it.
 - A name, of a player or a table, is 1 to 16 letters or digits, and case is ignored.
-- Nobody can join a game that has started, even after losing their connection to it.
+- `join` never enters a game that has started. Only `rejoin` does.
 - Players move in the order that they sat down, and the opening turn goes round from one round to the next.
 - If the player who's due to open a round has left, the next one opens it. At a table of four the red, green or blue lens then goes to the empty seat, so nobody has it twice.
 - Lenses are dealt afresh each round, and shown to everyone when it ends. No picture comes twice in a game.
@@ -37,4 +41,16 @@
 - A game goes on without a player who leaves, and ends when only one is left. Someone who has left can't win, and equal totals share the win.
 - With `color on`, a square is tinted by the panes and the lens. Marks show their own colors only when the picture is unveiled.
 - A connection is closed if it sends a line of over 256 bytes, or falls 64 KB behind in reading. So is one that's silent for 5 minutes before it sits down, or afterward for an hour and 25 turn times. Nobody is disconnected for silence during a game, so a player who passes that limit in one is let go when it ends.
-- Nothing is saved, so stopping the server ends its games.
+- Nothing is saved, so stopping the server ends its games, and its keys.
+
+### Losing a connection, and coming back
+- Each player who sits down gets a new key of 12 letters or digits, which can't be worked out from other keys, names or boards. Case is ignored. They're told it on sitting down, and on the line above each round's heading. It works until they leave the table.
+- `join KEY`, a likely slip for `rejoin KEY`, is refused while that key holds a seat. It would show the key to a whole table, against rule 9.
+- During a game, which includes the breaks between rounds, a player whose connection ends in any way but `quit` is away, even if the server closed it. The others are told. With `quit`, or with no game on, the player leaves at once.
+- A player who's away keeps their seat, total, lens, guesses, standing, warning and color setting, and is treated as silent: their turns run out, their warning counts though they can't see it, and they're dealt into the next round.
+- A player who has been away for `--rejoin-time` at a stretch leaves, as if they had typed `quit` then. If the game's deadline falls at about the same time, the earlier one counts first, and the game's on a tie.
+- Seats are held even if the whole table is away. Whoever is away when the game ends can still win, and leaves just after the result.
+- The server holds 1,000 seats at most for players who are away. Beyond that, a player who loses their connection leaves at once.
+- `rejoin KEY`, on a connection with no seat, takes the seat. The player is told the round (in a break, the one that has just ended) and the totals of those who haven't left, then what `look` shows, and then their warning, if they have one and are still in the round. Missed news isn't replayed. The others are told that the player is back.
+- The key also works while the old connection is open, with or without a game on. That connection is told so and closed. From then on nothing it sends counts, it hears no more, and its ending changes nothing. The others are told nothing.
+- A mistyped key and an expired one get the same refusal. A seated player's `rejoin KEY` is refused whatever the key. As with `join`, a line with the wrong number of words gets advice, seated or not. Nobody else hears of a refusal.
