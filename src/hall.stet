@@ -4,6 +4,7 @@
 import shared_state { SharedState, Table, Visitor }
 import tasks
 import ./command { Name, Request }
+import ./key
 import ./room { Outbox, Room }
 
 const output_added = tasks.Notify.new()
@@ -23,7 +24,7 @@ pub unique type Place { table: Text, player: Text } cleanup leave(table, player)
 
 pub fn join(table: Name, player: Name) -> Place {
   shared_state.change(Shared, (hall, tx) => {
-    hall.rooms.get_or_insert(table, Room(hall.turn_time)).join(player)
+    hall.rooms.get_or_insert(table, Room(hall.turn_time)).join(player, key.draw())
     tx.wake_all(output_at(table))
   })
 

@@ -15,6 +15,21 @@ fn send(connection: Str, text: Str) -> Text {
 
 fn receive(connection: Str) -> Text { send(connection, "") }
 
+const key_advice = "If you lose your connection, type: rejoin "
+
+// The line that tells a player this key.
+fn key_line(key: Str) -> Text { "{key_advice}{key}\n" }
+
+fn key_in(text: Str) -> Text {
+  after = text.cut_text(key_advice).1 else panic("no key was told")
+  after.cut('\n').0
+}
+
+// Returns what a player is told on sitting down, up to the last line, which gives their key.
+fn before_key(text: Str) -> Text {
+  text.strip_suffix(key_line(key_in(text))) else panic("the key doesn't come last")
+}
+
 // Seats players at the main table, each on a connection of their own name, with nothing unread.
 fn seat(players: [Str]) {
   for player in players {
@@ -28,10 +43,10 @@ test "players hear who comes and goes at their own table" with scenarios {
   with_server(() => {
     bob_sat_down = "bob sits down. At the table: ann, bob.\nType start when everyone's here.\n"
     expect receive("ann").starts_with("THROUGH COLORED PANES\n")
-    expect send("ann", "join Ann\r\n") == "ann sits down. At the table: ann.\n"
+    expect before_key(send("ann", "join Ann\r\n")) == "ann sits down. At the table: ann.\n"
     expect send("bob", "join ann\n").ends_with("Somebody at that table has that name.\n")
-    expect send("bob", "join bob\n") == bob_sat_down
-    expect send("cy", "join ann den\n").ends_with("ann sits down. At the table: ann.\n")
+    expect before_key(send("bob", "join bob\n")) == bob_sat_down
+    expect before_key(send("cy", "join ann den\n")).ends_with("ann sits down. At the table: ann.\n")
     expect receive("ann") == bob_sat_down
     expect send("ann", "join ann den\n") == "You already have a seat.\n"
 
@@ -39,7 +54,7 @@ test "players hear who comes and goes at their own table" with scenarios {
     expect receive("ann") == "bob has left.\n"
     reply = write_bytes("ann", "quit\n", 1s)
     expect reply.bytes() == "Goodbye.\n" and reply.is_closed()
-    expect send("dee", "join ann\n").ends_with("ann sits down. At the table: ann.\n")
+    expect before_key(send("dee", "join ann\n")).ends_with("ann sits down. At the table: ann.\n")
   })
 }
 
@@ -91,7 +106,7 @@ test "a game needs two players, and each sees it differently" with scenarios {
     expect for_ann.ends_with("The picture is worth 100. Turn 1 of 24: YOUR move.\n")
     expect for_bob.ends_with("The picture is worth 100. Turn 1 of 24: ann's move.\n")
     expect squares_in(for_ann).size == 12 and squares_in(for_ann) != squares_in(for_bob)
-    expect "\n=== Round 1 of 4 ===\n" + send("ann", "look\n") == for_ann
+    expect "\n{key_line(key_in(for_ann))}=== Round 1 of 4 ===\n" + send("ann", "look\n") == for_ann
 
     expect send("ann", "start\n") == "The game has already started.\n"
     expect send("cy", "join cy\n").contains("That table is in the middle of a game.")
@@ -567,9 +582,10 @@ test "each of four players sees through their own lens, whoever has left" with s
   })
 }
 
-// All but the rows of a board and the name of the player's own lens.
-fn public_part(text: Str) -> Text {
-  text.lines()
+// All but the rows of a board, the name of the player's own lens and their own key.
+fn public_part(text: Str, key: Str) -> Text {
+  text.replace(key, "KEY")
+    .lines()
     .map(line => {
       if line.size == 42 and line[4] == '|' { return copy line[..5] }
       if line.starts_with("Your lens is ") { return copy line.cut('.').1 else "" }
@@ -583,7 +599,7 @@ data Hearing { answer: Text, lenses: List<Text>, transcripts: List<Text> }
 // Plays a round at a new table, almost to its end. Its wrong guesses depend on `number`.
 fn play_script(number: Int) -> Hearing {
   clients = four.map(player => "{player}{number}")
-  for seat, client in clients { _ = send(client, "join {four[seat]} den{number}\n") }
+  keys = List.filled_by(4, seat => key_in(send(clients[seat], "join {four[seat]} den{number}\n")))
   _ = send(clients[0], "start\n")
   lenses = clients.map(client => lens_in(send(client, "look\n")))
   titles = study(clients[1])
@@ -609,7 +625,11 @@ fn play_script(number: Int) -> Hearing {
   expect transcripts[1].contains("cy names the picture")
     and transcripts[1].contains("dee runs out of time again")
   expect not transcripts[1].contains("It was the")
-  Hearing { answer: titles[0], lenses, transcripts: transcripts.map(text => public_part(text)) }
+  Hearing {
+    answer: titles[0],
+    lenses,
+    transcripts: List.filled_by(4, seat => public_part(transcripts[seat], keys[seat])),
+  }
 }
 
 // The proofs of secrecy stop at the outbox, and this goes on to the sockets.
@@ -623,5 +643,44 @@ test "tables with different secrets hear the same, but for each player's own boa
     for seat in 0..4 {
       expect hearings.any(hearing => hearing.lenses[seat] != hearings[0].lenses[seat])
     }
+  })
+}
+
+// Seats ann and then bob at the table den, with nothing left unread, and returns their keys.
+fn seat_in_den() -> (Text, Text) {
+  keys = (key_in(send("ann", "join ann den\n")), key_in(send("bob", "join bob den\n")))
+  _ = receive("ann")
+  keys
+}
+
+test "a player alone is told their key, on sitting down and before each round" with scenarios {
+  with_server(() => {
+    players = ["ann", "bob"]
+    var heard = players.map(player => send(player, "join {player} den\n"))
+    keys = heard.map(text => key_in(text))
+    expect keys[0] != keys[1]
+
+    heard[0] += send("ann", "start\n")
+    for _ in 0..4 {
+      for seat, player in players { heard[seat] += send(player, "fold\n") }
+      wait(11s)
+    }
+
+    for seat, player in players {
+      text = heard[seat] + receive(player)
+      expect text.count(keys[seat]) == 5 and not text.contains(keys[1 - seat])
+      for number in 1..=4 {
+        expect text.contains("{key_line(keys[seat])}=== Round {number} of 4")
+      }
+    }
+  })
+}
+
+test "a player who sits down again gets a new key" with scenarios {
+  with_server(() => {
+    (key, _) = seat_in_den()
+    close("ann")
+    expect receive("bob") == "ann has left.\n"
+    expect key_in(send("ann", "join ann den\n")) != key
   })
 }

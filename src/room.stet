@@ -3,6 +3,7 @@ part room_terms, secrecy, room_secrecy
 
 import ./command { Name, Request }
 import ./game { Event, Game, Move }
+import ./key { Key }
 import ./pane
 import ./round { Round, Seat, Solution, max_players, min_players }
 import ./screen { Style }
@@ -20,7 +21,7 @@ fn Outbox.add_line(edit self, line: Str) {
   @text.add(if @is_last { too_far_behind } else { "{line}\n" })
 }
 
-type Member { name: Name, style: Style = :plain, outbox: Outbox = Outbox {} }
+type Member { name: Name, key: Key, style: Style = :plain, outbox: Outbox = Outbox {} }
 
 pub type Room { turn_time: Duration, members: List<Member> = [], game: Game? = none }
   claim @members.size <= max_players
@@ -58,21 +59,24 @@ pub fn Room.is_empty(self) -> Bool { @members.is_empty() }
 
 pub fn Room.has_game(self) -> Bool { @game is not none }
 
-pub fn Room.join(edit self, name: Name) fails Refusal {
+pub fn Room.join(edit self, name: Name, key: Key) fails Refusal {
   claim succeeds
     == (old @game is none and (old @members).size < 4 and not (old self).names().has(name))
   claim if fails { identical(self, old self) }
   claim if succeeds { @game is none and @names() == (old self).names() + [name] }
   claim if succeeds and wording.has_sat_down(name, @names()) returns line {
-    @members[(old @members).size].was_told(Member { name }, line)
-      and every position, was in old @members { @members[position].was_told(was, line) }
+    @members[(old @members).size].was_told(
+      Member { name, key },
+      "{line}\n{wording.how_to_rejoin(key)}",
+    ) and every position, was in old @members { @members[position].was_told(was, line) }
   }
 
   if @game is not none { fail Refusal.table_busy }
   if @members.size >= max_players { fail Refusal.table_full }
   if @members.any(member => member.name == name) { fail Refusal.name_taken }
-  @members.push(Member { name })
+  @members.push(Member { name, key })
   @tell_everyone(wording.has_sat_down(name, @names()))
+  @tell(name, wording.how_to_rejoin(key))
 }
 
 pub fn Room.leave(edit self, name: Str, now: MonotonicTime) {
@@ -205,11 +209,13 @@ pub fn Room.tick(edit self, now: MonotonicTime) {
 fn Room.announce(edit self, event: Event) {
   claim old @game is some(game) and @has_announced(old self, game, event)
 
-  @tell_each((game, seat, style) => wording.announcement(game, event, seat, style))
+  @tell_each(
+    (game, seat, member) => wording.announcement(game, event, seat, member.style, member.key)
+  )
 
   // Without this step, the proof takes the longer search.
   prove @game is some(game) and every was in old @members {
-    wording.announcement(game, event, game.seat_of(was.name), was.style) returns _
+    wording.announcement(game, event, game.seat_of(was.name), was.style, was.key) returns _
   }
 
   @clear_finished_game()
@@ -218,7 +224,9 @@ fn Room.announce(edit self, event: Event) {
 fn Room.announce_departure(edit self, name: Str, was_unveiled: Bool) {
   claim old @game is some(game) and @has_announced_departure(old self, game, name, was_unveiled)
 
-  @tell_each((game, seat, style) => wording.departure(game, name, was_unveiled, seat, style))
+  @tell_each(
+    (game, seat, member) => wording.departure(game, name, was_unveiled, seat, member.style)
+  )
   @clear_finished_game()
 }
 
@@ -227,17 +235,18 @@ fn Room.clear_finished_game(edit self) {
 }
 
 // Tells each player what's meant for their own seat.
-fn Room.tell_each(edit self, text_for: fn(Game, Seat, Style) -> Text) {
+fn Room.tell_each(edit self, text_for: fn(Game, Seat, Member) -> Text) {
   claim identical(self, Room { ..old self, members: @members })
   claim @members.size == (old @members).size
   claim @game is some(game) and every position, was in old @members {
     game.seat_of(was.name) returns _
-      and @members[position].was_told(was, text_for(game, game.seat_of(was.name), was.style))
+      and @members[position].was_told(was, text_for(game, game.seat_of(was.name), was))
   }
 
   game = @game else panic("only a game has seats")
   for edit member in @members {
-    member.outbox.add_line(text_for(game, game.seat_of(member.name), member.style))
+    text = text_for(game, game.seat_of(member.name), member)
+    member.outbox.add_line(text)
   }
 }
 

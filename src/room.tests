@@ -1,9 +1,13 @@
 import ./command
 
+fn key_of(name: Str) -> Key { "key-of-{name}" }
+
+fn Room.seat(edit self, name: Name) { @join(name, key_of(name)) }
+
 test "a player who never reads is cut off, and the others aren't" {
   var room = Room(30s)
-  room.join("ann")
-  room.join("bob")
+  room.seat("ann")
+  room.seat("bob")
   for _ in 0..100 {
     room.tell_everyone("x".repeat(1000))
     expect not room.take_outbox("bob").is_last
@@ -21,11 +25,11 @@ type Step = join(Seat) | leave(Seat) | ask(Seat, Request) | wait
 test "no order of comings, goings and commands breaks a table" (steps: List<Step>) {
   names: List<Name> = ["ann", "bob", "cy", "dee"]
   var room = Room(30s), now = Clock.monotonic()
-  for name in names[..3] { room.join(name) }
+  for name in names[..3] { room.seat(name) }
   room.handle("ann", :start, now, 1)
   for step in steps {
     match step {
-      :join(seat) => room.join(names[seat]) catch _ {}
+      :join(seat) => room.seat(names[seat]) catch _ {}
       :leave(seat) if room.names().has(names[seat]) => room.leave(names[seat], now)
       :ask(seat, request) if room.names().has(names[seat]) => {
         room.handle(names[seat], request, now, 2) catch _ {}
@@ -48,7 +52,7 @@ test "no order of comings, goings and commands breaks a table" (steps: List<Step
 test "a player is put out just when they miss the turn after a warning" (steps: List<Step>) {
   names: List<Name> = ["ann", "bob", "cy", "dee"]
   var room = Room(30s), now = Clock.monotonic(), is_warned = [false; 4]
-  for name in names { room.join(name) }
+  for name in names { room.seat(name) }
   room.handle("ann", :start, now, 1)
   for name in names { _ = room.take_outbox(name) }
   for step in steps.flat_map(step => [step, Step.wait]) {

@@ -1,7 +1,7 @@
 // Proves that while a round is on, a player's outbox doesn't depend on a secret. Each public
 // function here does one thing at a table and at its twin, which may have other lenses, guesses,
-// marks and answers. A result says that both tables gave the same refusal, or none. Add a function
-// for any new way to change a table. Nothing calls this code.
+// marks, answers and keys. A result says that both tables gave the same refusal, or none. Add a
+// function for any new way to change a table. Nothing calls this code.
 part of room
 
 // Whether two tables are the same in all that's public.
@@ -12,7 +12,7 @@ spec fn Room.agrees_with(self, twin: Room) -> Bool {
     and if @game is some(game) and twin.game is some(twin_game) { game.agrees_with(twin_game) }
 }
 
-// Whether this player has the same style at both, and is about to be sent the same bytes.
+// Whether this player has the same key and style at both, and is about to be sent the same bytes.
 spec fn Room.tells_same(self, twin: Room, viewer: Str) -> Bool {
   every member in @members {
     every twin_member in twin.members {
@@ -44,8 +44,8 @@ spec fn Room.gives_nothing_away(self, twin: Room, viewer: Str) -> Bool {
     }
 }
 
-fn Room.refusal_to_join(edit self, name: Name) -> Refusal? {
-  @join(name) catch refusal { return refusal }
+fn Room.refusal_to_join(edit self, name: Name, key: Key) -> Refusal? {
+  @join(name, key) catch refusal { return refusal }
   none
 }
 
@@ -60,12 +60,19 @@ fn Room.refusal_to_handle(
   none
 }
 
-pub fn joining_keeps_secrets(edit room: Room, edit twin: Room, viewer: Str, name: Name) -> Bool
-    fails nothing {
+pub fn joining_keeps_secrets(
+  edit room: Room,
+  edit twin: Room,
+  viewer: Str,
+  name: Name,
+  key: Key,
+  twin_key: Key,
+) -> Bool fails nothing {
   proved require room.agrees_with(twin), room.tells_same(twin, viewer)
+  proved require name != viewer or key == twin_key
   claim result and room.agrees_with(twin) and room.tells_same(twin, viewer)
 
-  room.refusal_to_join(name) == twin.refusal_to_join(name)
+  room.refusal_to_join(name, key) == twin.refusal_to_join(name, twin_key)
 }
 
 pub fn ticking_keeps_secrets(edit room: Room, edit twin: Room, viewer: Str, now: MonotonicTime)

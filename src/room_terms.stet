@@ -5,6 +5,7 @@ part of room
 spec fn Member.was_told(self, was: Member, line: Str) -> Bool {
   is_too_much = was.outbox.text.size + line.size > max_outbox_size
   @name == was.name
+    and @key == was.key
     and @style == was.style
     and if was.outbox.is_last {
       @outbox == was.outbox
@@ -63,10 +64,16 @@ spec fn Room.has_moved_on(self, was: Room, game: Game) -> Bool {
 spec fn Room.has_announced(self, was: Room, game: Game, event: Event) -> Bool {
   @has_moved_on(was, game) and every position, member in was.members {
     game.seat_of(member.name) returns _
-      and wording.announcement(game, event, game.seat_of(member.name), member.style) returns _
+      and wording.announcement(
+        game,
+        event,
+        game.seat_of(member.name),
+        member.style,
+        member.key,
+      ) returns _
       and @members[position].was_told(
         member,
-        wording.announcement(game, event, game.seat_of(member.name), member.style),
+        wording.announcement(game, event, game.seat_of(member.name), member.style, member.key),
       )
   }
 }

@@ -4,10 +4,17 @@ part of room
 
 // Every rival's lens, every guess, the answer and the marks that this seat can't see may all be
 // different in `twin`, and it's told just the same.
-pub proof fn wording_keeps_secrets(game: Game, twin: Game, seat: Seat, event: Event, style: Style) {
+pub proof fn wording_keeps_secrets(
+  game: Game,
+  twin: Game,
+  seat: Seat,
+  event: Event,
+  style: Style,
+  key: Key,
+) {
   require game.agrees_with(twin), seat < game.contestants.size
 
-  claim wording.news(game, event, seat) == wording.news(twin, event, seat)
+  claim wording.news(game, event, seat, key) == wording.news(twin, event, seat, key)
   claim wording.prompt(game, seat) == wording.prompt(twin, seat)
   claim if game.round.lens(seat) == twin.round.lens(seat)
       and game.round.view(seat) == twin.round.view(seat) {

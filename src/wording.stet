@@ -1,5 +1,6 @@
 // What players are told about a game.
 import ./game { Event, Game }
+import ./key { Key }
 import ./round { Seat, Solution }
 import ./screen { Style }
 
@@ -8,15 +9,15 @@ const warning = "Miss your next turn too, and you're out of this round."
 fn name_at(game: Game, seat: Seat) -> Str { game.contestants[seat].name }
 
 // All that one seat is told when something has happened.
-pub fn announcement(game: Game, event: Event, seat: Seat, style: Style) -> Text {
-  claim result.starts_with(news(game, event, seat))
+pub fn announcement(game: Game, event: Event, seat: Seat, style: Style, key: Key) -> Text {
+  claim result.starts_with(news(game, event, seat, key))
 
   // Whenever the board has changed, everyone is shown their own.
   claim if event is :round_began | :slid(_, _, _, _) {
-    result.starts_with("{news(game, event, seat)}\n{board_for(game, seat, style)}\n")
+    result.starts_with("{news(game, event, seat, key)}\n{board_for(game, seat, style)}\n")
   }
 
-  headline = news(game, event, seat)
+  headline = news(game, event, seat, key)
   next = aftermath(game, seat, style)
   if event is not :round_began | :slid(_, _, _, _) { return "{headline}\n{next}" }
   "{headline}\n{board_for(game, seat, style)}\n{next}"
@@ -26,6 +27,8 @@ pub fn has_sat_down(name: Str, names: [Text]) -> Text {
   line = "{name} sits down. At the table: {names.join(", ")}."
   if names.size < round.min_players { line } else { "{line}\nType start when everyone's here." }
 }
+
+pub fn how_to_rejoin(key: Key) -> Text { "If you lose your connection, type: rejoin {key}" }
 
 pub fn has_left(name: Str) -> Text { "{name} has left." }
 
@@ -47,15 +50,18 @@ fn aftermath(game: Game, seat: Seat, style: Style) -> Text {
   "{unveiling(game, solution, style)}\n{prompt(game, seat)}"
 }
 
-// The news of something that has just happened. It's the same for everyone, except for a warning.
-pub fn news(game: Game, event: Event, listener: Seat) -> Text {
+// The news of something that has just happened. It's the same for everyone, except for a warning
+// and the listener's own key.
+pub fn news(game: Game, event: Event, listener: Seat, key: Key) -> Text {
   claim if event is :ran_out_of_time(seat, :warned) {
     line = "{game.contestants[seat].name} runs out of time."
     if listener == seat { result == "{line}\n{warning}" } else { result == line }
   }
 
   match event {
-    :round_began => "\n=== Round {game.round_number} of {game.round_count()} ==="
+    :round_began => {
+      "\n{how_to_rejoin(key)}\n=== Round {game.round_number} of {game.round_count()} ==="
+    }
     :slid(seat, tint, direction, distance) => {
       "\n{name_at(game, seat)} slides {tint.name} {direction.name} {distance}."
     }
