@@ -21,6 +21,7 @@ pub type Request = start | look | use_style(Style) | play(Move)
 
 pub type Command =
   | join(player: Name, table: Name)
+  | rejoin(key: Text)
   | ask(Request)
   | help
   | pictures
@@ -36,6 +37,8 @@ pub fn parse(line: [u8]) -> Command {
     ["join", player] => parse_join(player, default_table)
     ["join", player, table] => parse_join(player, table)
     ["join", ..] => :mistake("Type: join NAME, or join NAME TABLE")
+    ["rejoin", key] => :rejoin(key)
+    ["rejoin", ..] => :mistake("Type: rejoin KEY")
     ["start"] => :ask(:start)
     ["look"] => :ask(:look)
     ["color", "on"] => :ask(:use_style(:ansi))

@@ -1,5 +1,6 @@
 expect parse("join ann") == :join("ann", "main")
 expect parse("  JOIN  Ann\tDen2 ") == :join("ann", "den2")
+expect parse("Rejoin A1b2C3d4E5f6") == :rejoin("a1b2c3d4e5f6")
 expect parse(" ") == :blank
 
 test "a name is short, and can't disturb a terminal" {

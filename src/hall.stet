@@ -1,57 +1,109 @@
 // All the tables, which every connection shares. A change runs on a draft, so if it fails or
 // panics, the tables stay as they were. A table lasts while someone sits at it, so the listener's
 // limit on connections limits them too.
-import shared_state { SharedState, Table, Visitor }
+import shared_state { SharedState, Table, Tx, Visitor }
 import tasks
 import ./command { Name, Request }
-import ./key
-import ./room { Outbox, Room }
+import ./key { Key }
+import ./room { ConnectionId, Outbox, Refusal, Room }
 
 const output_added = tasks.Notify.new()
 const tick_interval = 250ms
+const seat_taken = "Your seat was taken by a new connection. Goodbye.\n"
 
 pub shared port Shared = SharedState<Hall>
-pub type Hall { turn_time: Duration, rooms: Table<Text, Room> = Table() }
 
-fn Hall.visit_tables(edit self, edit visitor: Visitor) { @rooms.visit(edit visitor) }
+pub type Hall {
+  turn_time: Duration,
+  rooms: Table<Text, Room> = Table(),
+  table_by_key: Table<Key, Text> = Table(),
+  last_connection: ConnectionId = 0,
+}
+
+fn Hall.visit_tables(edit self, edit visitor: Visitor) {
+  @rooms.visit(edit visitor)
+  @table_by_key.visit(edit visitor)
+}
 
 pub fn new(turn_time: Duration) -> SharedState<Hall> {
   shared_state.new(Hall { turn_time }, Hall.visit_tables)
 }
 
-// A place at a table, which is given up however its connection ends.
-pub unique type Place { table: Text, player: Text } cleanup leave(table, player)
+// Any change in which players may come or go is made through this, so that a key lasts just as long
+// as its seat, and a table as long as its players.
+fn Hall.change_room<E>(edit self, edit tx: Tx, table: Str, change: fn(edit Room) fails E) fails E {
+  edit room = @rooms.at_to_edit(table)
+  keys = room.keys()
+  change(edit room)
+  for key in keys {
+    if not room.has_key(key) { @table_by_key.remove(key) }
+  }
 
-pub fn join(table: Name, player: Name) -> Place {
-  shared_state.change(Shared, (hall, tx) => {
-    hall.rooms.get_or_insert(table, Room(hall.turn_time)).join(player, key.draw())
-    tx.wake_all(output_at(table))
-  })
-
-  Place { table, player }
+  if room.is_empty() { @rooms.remove(table) }
+  tx.wake_all(output_at(table))
 }
 
-fn leave(table: Str, player: Str) {
-  shared_state.change(Shared, (hall, tx) => {
-    edit room = hall.rooms.at_to_edit(table)
-    room.leave(player, Clock.monotonic())
-    if room.is_empty() { hall.rooms.remove(table) }
+fn Hall.next_connection(edit self) -> ConnectionId {
+  @last_connection += 1
+  @last_connection
+}
+
+// This is none once another connection has taken the seat, and the table may then be gone too.
+fn Hall.player_on(self, table: Str, connection: ConnectionId) -> Name? {
+  (try @rooms.get(table)).player_on(connection)
+}
+
+// A connection's hold on a seat, which is given up however that connection ends. It doesn't name
+// the player, since another connection may take the seat at any time, so each use looks them up.
+pub unique type Place { table: Text, connection: ConnectionId } cleanup leave(table, connection)
+
+pub fn join(table: Name, player: Name) -> Place {
+  connection = shared_state.change(Shared, (hall, tx) => {
+    var new_key = key.draw()
+    while hall.table_by_key.has(new_key) { new_key = key.draw() }
+    id = hall.next_connection()
+    hall.rooms.get_or_insert(table, Room(hall.turn_time)).join(player, new_key, id)
+    hall.table_by_key.put(new_key, table)
     tx.wake_all(output_at(table))
+    id
+  })
+
+  Place { table, connection }
+}
+
+pub fn rejoin(given_key: Str) -> Place {
+  (table, connection) = shared_state.change(Shared, (hall, tx) => {
+    found: Text = hall.table_by_key.get(given_key) else fail Refusal.no_seat_held
+    id = hall.next_connection()
+    hall.change_room(edit tx, found, room => room.rejoin(given_key, id))
+    (found, id)
+  })
+
+  Place { table, connection }
+}
+
+fn leave(table: Str, connection: ConnectionId) {
+  shared_state.change(Shared, (hall, tx) => {
+    player = hall.player_on(table, connection) else return
+    hall.change_room(edit tx, table, room => room.leave(player, Clock.monotonic()))
   })
 }
 
 // The answer comes by way of the outbox.
 pub fn Place.ask(self, request: Request) {
   shared_state.change(Shared, (hall, tx) => {
+    player = hall.player_on(@table, @connection) else return
     seed = Random.bytes(8).load_le64(0)
-    hall.rooms.at_to_edit(@table).handle(@player, request, Clock.monotonic(), seed)
-    tx.wake_all(output_at(@table))
+    hall.change_room(edit tx, @table, room => room.handle(player, request, Clock.monotonic(), seed))
   })
 }
 
 // Only the player's own task calls this, so there's nobody to wake.
 pub fn Place.tell(self, line: Str) {
-  shared_state.change(Shared, (hall, _) => hall.rooms.at_to_edit(@table).tell(@player, line))
+  shared_state.change(Shared, (hall, _) => {
+    player = hall.player_on(@table, @connection) else return
+    hall.rooms.at_to_edit(@table).tell(player, line)
+  })
 }
 
 // Moves on each game whose deadline has passed, until the server stops.
@@ -80,13 +132,30 @@ fn output_at(table: Str) -> tasks.Notify { output_added.derive_from_text(table) 
 pub fn Place.on_output(self) -> tasks.Notify { output_at(@table) }
 
 pub fn Place.has_output(self) -> Bool {
-  shared_state.read(Shared, hall => hall.rooms.at(@table).has_output(@player))
+  shared_state.read(Shared, hall => {
+    player = hall.player_on(@table, @connection) else return true  // It has yet to hear why.
+    hall.rooms.at(@table).has_output(player)
+  })
 }
 
 pub fn Place.is_in_game(self) -> Bool {
-  shared_state.read(Shared, hall => hall.rooms.at(@table).has_game())
+  shared_state.read(Shared, hall => hall.rooms.get(@table)?.has_game() else false)
 }
 
 pub fn Place.take_outbox(self) -> Outbox {
-  shared_state.change(Shared, (hall, _) => hall.rooms.at_to_edit(@table).take_outbox(@player))
+  shared_state.change(Shared, (hall, _) => {
+    player = hall.player_on(@table, @connection)
+      else return Outbox { text: seat_taken, is_last: true }
+    hall.rooms.at_to_edit(@table).take_outbox(player)
+  })
+}
+
+// Leaves the table, and returns the last that this connection is sent.
+pub fn Place.quit(self) -> Text {
+  shared_state.change(Shared, (hall, tx) => {
+    player = hall.player_on(@table, @connection) else return seat_taken
+    unsent = hall.rooms.at_to_edit(@table).take_outbox(player).text
+    hall.change_room(edit tx, @table, room => room.leave(player, Clock.monotonic()))
+    "{unsent}Goodbye.\n"
+  })
 }

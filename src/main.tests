@@ -676,11 +676,88 @@ test "a player alone is told their key, on sitting down and before each round" w
   })
 }
 
-test "a player who sits down again gets a new key" with scenarios {
+// Sends a key on a new connection, and returns the reply that follows the welcome.
+fn rejoin(connection: Str, key: Str) -> Text {
+  expect receive(connection).starts_with("THROUGH COLORED PANES\n")
+  send(connection, "rejoin {key}\n")
+}
+
+// Starts a game between ann and bob, with nothing left unread, and returns their keys.
+fn start_in_den() -> (Text, Text) {
+  keys = seat_in_den()
+  _ = send("ann", "start\n")
+  _ = receive("bob")
+  keys
+}
+
+const seat_taken = "Your seat was taken by a new connection. Goodbye.\n"
+const no_seat = "No seat is held for that key.\n"
+const back_in_round_1 = "Welcome back, ann. Round 1 of 4. Totals: ann 0, bob 0.\n"
+
+test "a key takes a seat in a game from a connection that's still open" with scenarios {
+  with_server(() => {
+    (key, _) = start_in_den()
+    board = send("ann", "look\n")
+    expect rejoin("ann2", key) == back_in_round_1 + board
+    reply = write_bytes("ann", "", 1s)
+    expect reply.bytes() == seat_taken and reply.is_closed()
+    close("ann")
+    expect receive("bob") == ""
+
+    passed = "ann passes.\nThe picture is worth 97. Turn 2 of 24:"
+    expect send("ann2", "pass\n") == "{passed} bob's move.\n"
+    expect receive("bob") == "{passed} YOUR move.\n"
+  })
+}
+
+test "a key takes a seat before a game too" with scenarios {
   with_server(() => {
     (key, _) = seat_in_den()
+    expect rejoin("ann2", key) == "Welcome back, ann.\n"
+    reply = write_bytes("ann", "", 1s)
+    expect reply.bytes() == seat_taken and reply.is_closed()
+    expect receive("bob") == ""
+
+    opening = send("ann2", "start\n")
+    expect key_in(opening) == key and opening.ends_with("Turn 1 of 24: YOUR move.\n")
+  })
+}
+
+test "a refused rejoin is heard by nobody else, and the connection can still join" with scenarios {
+  with_server(() => {
+    (key, _) = seat_in_den()
+    _ = receive("cy")
+    for line in ["rejoin", "rejoin a b", "rejoin {key} den"] {
+      expect send("cy", "{line}\n") == "Type: rejoin KEY\n"
+    }
+
+    mistyped = "{key[..11]}{if key[11] == 'a' { "b" } else { "a" }}"
+    for wrong in ["x", mistyped, key[..11], "{key}a", "é"] {
+      expect send("cy", "rejoin {wrong}\n") == no_seat
+    }
+
+    expect send("bob", "rejoin {key}\n") == "You already have a seat.\n"
+    expect send("ann", "rejoin {key}\n") == "You already have a seat.\n"
+    expect receive("bob") == ""
+    expect send("cy", "join cy den\n").starts_with("cy sits down. At the table: ann, bob, cy.\n")
+  })
+}
+
+test "a key stops working when its player leaves" with scenarios {
+  with_server(() => {
+    (first_key, _) = seat_in_den()
     close("ann")
     expect receive("bob") == "ann has left.\n"
-    expect key_in(send("ann", "join ann den\n")) != key
+    expect rejoin("ann", first_key) == no_seat
+
+    second_key = key_in(send("ann", "join ann den\n"))
+    expect second_key != first_key and rejoin("cy", first_key) == no_seat
+    _ = send("ann", "start\n")
+    _ = receive("bob")
+    expect send("ann", "quit\n") == "Goodbye.\n"
+    ending = receive("bob")
+    expect ending.starts_with("ann has left.\n")
+    expect ending.ends_with("Game over: bob wins. Type start to play again.\n")
+    expect rejoin("dee", second_key) == no_seat
   })
 }

@@ -21,7 +21,16 @@ fn Outbox.add_line(edit self, line: Str) {
   @text.add(if @is_last { too_far_behind } else { "{line}\n" })
 }
 
-type Member { name: Name, key: Key, style: Style = :plain, outbox: Outbox = Outbox {} }
+// No two connections ever have the same one.
+pub type ConnectionId = Int
+
+type Member {
+  name: Name,
+  key: Key,
+  connection: ConnectionId,
+  style: Style = :plain,
+  outbox: Outbox = Outbox {},
+}
 
 pub type Room { turn_time: Duration, members: List<Member> = [], game: Game? = none }
   claim @members.size <= max_players
@@ -48,6 +57,7 @@ pub table Refusal | advice: Str {
   name_taken      | "Somebody at that table has that name."
   table_full      | "That table is full. Try another: join NAME TABLE"
   table_busy      | "That table is in the middle of a game. Try another: join NAME TABLE"
+  no_seat_held    | "No seat is held for that key."
   too_few_players | "A game needs at least two players."
   already_started | "The game has already started."
   not_started     | "There's no game yet. Type start when everyone's here."
@@ -59,14 +69,23 @@ pub fn Room.is_empty(self) -> Bool { @members.is_empty() }
 
 pub fn Room.has_game(self) -> Bool { @game is not none }
 
-pub fn Room.join(edit self, name: Name, key: Key) fails Refusal {
+pub fn Room.keys(self) -> List<Key> { @members.map(member => member.key) }
+
+pub fn Room.has_key(self, key: Str) -> Bool { @members.any(member => member.key == key) }
+
+// The name of the player whose seat this connection has, if it still has one.
+pub fn Room.player_on(self, connection: ConnectionId) -> Name? {
+  @members.first_where(member => member.connection == connection)?.name
+}
+
+pub fn Room.join(edit self, name: Name, key: Key, connection: ConnectionId) fails Refusal {
   claim succeeds
     == (old @game is none and (old @members).size < 4 and not (old self).names().has(name))
   claim if fails { identical(self, old self) }
   claim if succeeds { @game is none and @names() == (old self).names() + [name] }
   claim if succeeds and wording.has_sat_down(name, @names()) returns line {
     @members[(old @members).size].was_told(
-      Member { name, key },
+      Member { name, key, connection },
       "{line}\n{wording.how_to_rejoin(key)}",
     ) and every position, was in old @members { @members[position].was_told(was, line) }
   }
@@ -74,9 +93,18 @@ pub fn Room.join(edit self, name: Name, key: Key) fails Refusal {
   if @game is not none { fail Refusal.table_busy }
   if @members.size >= max_players { fail Refusal.table_full }
   if @members.any(member => member.name == name) { fail Refusal.name_taken }
-  @members.push(Member { name, key })
+  @members.push(Member { name, key, connection })
   @tell_everyone(wording.has_sat_down(name, @names()))
   @tell(name, wording.how_to_rejoin(key))
+}
+
+// Gives a key's seat to a new connection. What the old one had yet to be sent is dropped.
+pub fn Room.rejoin(edit self, key: Str, connection: ConnectionId) fails Refusal {
+  position = @members.find_where(member => member.key == key) else fail Refusal.no_seat_held
+  edit member = @members[position]
+  member.connection = connection
+  member.outbox = Outbox {}
+  member.outbox.add_line(wording.welcome_back(@game, member.name, member.style))
 }
 
 pub fn Room.leave(edit self, name: Str, now: MonotonicTime) {

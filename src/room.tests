@@ -2,7 +2,7 @@ import ./command
 
 fn key_of(name: Str) -> Key { "key-of-{name}" }
 
-fn Room.seat(edit self, name: Name) { @join(name, key_of(name)) }
+fn Room.seat(edit self, name: Name) { @join(name, key_of(name), connection: 0) }
 
 test "a player who never reads is cut off, and the others aren't" {
   var room = Room(30s)

@@ -44,8 +44,8 @@ spec fn Room.gives_nothing_away(self, twin: Room, viewer: Str) -> Bool {
     }
 }
 
-fn Room.refusal_to_join(edit self, name: Name, key: Key) -> Refusal? {
-  @join(name, key) catch refusal { return refusal }
+fn Room.refusal_to_join(edit self, name: Name, key: Key, connection: ConnectionId) -> Refusal? {
+  @join(name, key, connection) catch refusal { return refusal }
   none
 }
 
@@ -67,12 +67,13 @@ pub fn joining_keeps_secrets(
   name: Name,
   key: Key,
   twin_key: Key,
+  connection: ConnectionId,
 ) -> Bool fails nothing {
   proved require room.agrees_with(twin), room.tells_same(twin, viewer)
   proved require name != viewer or key == twin_key
   claim result and room.agrees_with(twin) and room.tells_same(twin, viewer)
 
-  room.refusal_to_join(name, key) == twin.refusal_to_join(name, twin_key)
+  room.refusal_to_join(name, key, connection) == twin.refusal_to_join(name, twin_key, connection)
 }
 
 pub fn ticking_keeps_secrets(edit room: Room, edit twin: Room, viewer: Str, now: MonotonicTime)

@@ -185,9 +185,9 @@ pub fn Round.lens(self, seat: Seat) -> Color { @players[seat].lens }
 
 pub fn Round.standing(self, seat: Seat) -> Standing { @players[seat].standing }
 
-pub spec fn Round.player_count(self) -> Int { @players.size }
+pub fn Round.is_warned(self, seat: Seat) -> Bool { @players[seat].is_warned }
 
-pub spec fn Round.is_warned(self, seat: Seat) -> Bool { @players[seat].is_warned }
+pub spec fn Round.player_count(self) -> Int { @players.size }
 
 pub spec fn Round.has_tried(self, seat: Seat, title: Str) -> Bool {
   @players[seat].guesses.has(title)

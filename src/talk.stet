@@ -39,6 +39,12 @@ fn find_place(edit connection: Connection) -> Place? {
           continue
         }
       }
+      :rejoin(key) => {
+        return hall.rejoin(key) catch refusal {
+          connection.send("{refusal.advice}\n")
+          continue
+        }
+      }
       :ask(_) => "Sit down first. Type: join NAME"
       :help => help.rules
       :pictures => help.picture_list()
@@ -68,13 +74,13 @@ fn play(edit connection: Connection, place: Place, quiet_limit: Duration) {
     line = connection.read_line_or(max_line_size, place.on_output(), () => place.has_output())
       else continue
     match command.parse(line) {
-      :join(_, _) => place.tell("You already have a seat.")
+      :join(_, _) | :rejoin(_) => place.tell("You already have a seat.")
       :ask(request) => place.ask(request) catch refusal { place.tell(refusal.advice) }
       :help => place.tell(help.rules)
       :pictures => place.tell(help.picture_list())
       :mistake(advice) => place.tell(advice)
       :blank => {}
-      :quit => return connection.send("{place.take_outbox().text}Goodbye.\n")
+      :quit => return connection.send(place.quit())
     }
   }
 }

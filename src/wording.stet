@@ -44,6 +44,25 @@ pub fn look(game: Game, seat: Seat, style: Style) -> Text {
   "{board_for(game, seat, style)}\n{prompt(game, seat)}"
 }
 
+// All that a player is told on taking their seat back.
+pub fn welcome_back(game: Game?, name: Str, style: Style) -> Text {
+  greeting = "Welcome back, {name}."
+  game_on = game else return greeting
+  "{greeting} {catching_up(game_on, game_on.seat_of(name), style)}"
+}
+
+fn catching_up(game: Game, seat: Seat, style: Style) -> Text {
+  text = "{round_and_totals(game)}\n{look(game, seat, style)}"
+  is_at_risk = game.round.is_warned(seat) and game.round.standing(seat) is :guessing
+  if is_at_risk { "{text}\n{warning}" } else { text }
+}
+
+fn round_and_totals(game: Game) -> Text {
+  totals =
+    game.contestants.filter(each => not each.has_left).map(each => "{each.name} {each.score}")
+  "Round {game.round_number} of {game.round_count()}. Totals: {totals.join(", ")}."
+}
+
 // The unveiling, if the round is over, and then what the game is waiting for.
 fn aftermath(game: Game, seat: Seat, style: Style) -> Text {
   solution = game.round.solution() else return prompt(game, seat)
