@@ -761,3 +761,14 @@ test "a key stops working when its player leaves" with scenarios {
     expect rejoin("dee", second_key) == no_seat
   })
 }
+
+test "typing join for rejoin doesn't tell a table the key" with scenarios {
+  with_server(() => {
+    seat(["cy"])
+    (key, _) = start_in_den()
+    expect send("ann2", "join {key.upper_ascii()}\n")
+      .ends_with("\nThat's a key, so keep it to yourself. Type: rejoin KEY\n")
+    expect receive("cy") == ""
+    expect send("ann2", "rejoin {key}\n").starts_with(back_in_round_1)
+  })
+}

@@ -55,6 +55,7 @@ pub type Room { turn_time: Duration, members: List<Member> = [], game: Game? = n
 
 pub table Refusal | advice: Str {
   name_taken      | "Somebody at that table has that name."
+  name_is_key     | "That's a key, so keep it to yourself. Type: rejoin KEY"
   table_full      | "That table is full. Try another: join NAME TABLE"
   table_busy      | "That table is in the middle of a game. Try another: join NAME TABLE"
   no_seat_held    | "No seat is held for that key."
