@@ -53,9 +53,10 @@ fn Hall.player_on(self, table: Str, connection: ConnectionId) -> Name? {
   (try @rooms.get(table)).player_on(connection)
 }
 
-// A connection's hold on a seat, which is given up however that connection ends. It doesn't name
+// A connection's hold on a seat, which is let go however that connection ends. It doesn't name
 // the player, since another connection may take the seat at any time, so each use looks them up.
-pub unique type Place { table: Text, connection: ConnectionId } cleanup leave(table, connection)
+pub unique type Place { table: Text, connection: ConnectionId }
+  cleanup disconnect(table, connection)
 
 pub fn join(table: Name, player: Name) -> Place {
   connection = shared_state.change(Shared, (hall, tx) => {
@@ -85,10 +86,13 @@ pub fn rejoin(given_key: Str) -> Place {
   Place { table, connection }
 }
 
-fn leave(table: Str, connection: ConnectionId) {
+// This does nothing if the player has quit, or has moved to another connection.
+fn disconnect(table: Str, connection: ConnectionId) {
   shared_state.change(Shared, (hall, tx) => {
     player = hall.player_on(table, connection) else return
-    hall.change_room(edit tx, table, room => room.leave(player, Clock.monotonic()))
+    hall.change_room(edit tx, table, room => {
+      if room.has_game() { room.hold_seat(player) } else { room.leave(player, Clock.monotonic()) }
+    })
   })
 }
 
@@ -123,9 +127,8 @@ pub fn keep_time() {
 
 fn tick(table: Str) {
   shared_state.change(Shared, (hall, tx) => {
-    edit room = hall.rooms.get_to_edit(table) else return  // Its players may have just left.
-    room.tick(Clock.monotonic())
-    tx.wake_all(output_at(table))
+    if not hall.rooms.has(table) { return }  // Its players may have just left.
+    hall.change_room(edit tx, table, room => room.tick(Clock.monotonic()))
   })
 }
 

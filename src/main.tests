@@ -222,7 +222,7 @@ test "right answers that arrive together each earn a different prize, once" with
 test "the last player at a table wins, and can start again" with scenarios {
   with_server(() => {
     start(["ann", "bob", "cy"])
-    close("ann")
+    _ = send("ann", "quit\n")
     expect receive("bob") == "ann has left.\nThe picture is worth 100. Turn 1 of 24: YOUR move.\n"
     _ = send("cy", "quit\n")
     expect receive("bob")
@@ -273,7 +273,7 @@ test "leaving between rounds doesn't unveil the picture again" with scenarios {
   with_server(() => {
     start(["ann", "bob"])
     for player in ["ann", "bob"] { _ = send(player, "fold\n") }
-    close("ann")
+    _ = send("ann", "quit\n")
     expect receive("bob") == "ann has left.\nGame over: bob wins. Type start to play again.\n"
     wait(1m)
     expect receive("bob") == ""
@@ -561,7 +561,7 @@ test "each of four players sees through their own lens, whoever has left" with s
       expect lit == lit_panes(lenses[seat])
     }
 
-    close(leaver)
+    _ = send(leaver, "quit\n")
     stayers = four.filter(player => player != leaver)
     mover = if leaver == "cy" { "dee" } else { "cy" }
     next_mover = if leaver is "cy" | "dee" { "ann" } else { "dee" }
@@ -770,5 +770,119 @@ test "typing join for rejoin doesn't tell a table the key" with scenarios {
       .ends_with("\nThat's a key, so keep it to yourself. Type: rejoin KEY\n")
     expect receive("cy") == ""
     expect send("ann2", "rejoin {key}\n").starts_with(back_in_round_1)
+  })
+}
+
+const ann_is_away = "ann has lost the connection.\n"
+
+test "a player who drops comes back to the same board, lens, guesses and color" with scenarios {
+  color = each("off", "on")
+  with_server(() => {
+    (key, _) = start_in_den()
+    wrong_guess = "guess {study("ann")[1]}\n"
+    _ = send("ann", "{wrong_guess}color {color}\n")
+    board = send("ann", "look\n")
+    _ = receive("bob")
+    close("ann")
+    expect receive("bob") == ann_is_away
+    expect send("cy", "join ann den\n").contains("That table is in the middle of a game.")
+
+    expect rejoin("ann", key.upper_ascii()) == back_in_round_1 + board
+    expect board.ends_with(
+      "You have 2 guesses left.\nThe picture is worth 100. Turn 1 of 24: YOUR move.\n"
+    )
+    expect send("ann", wrong_guess) == "You've tried that one already, so it's free.\n"
+    expect receive("bob") == "ann is back.\n"
+  })
+}
+
+test "a player who's away keeps their total, and is dealt into the next round" with scenarios {
+  with_server(() => {
+    (key, bobs_key) = start_in_den()
+    _ = send("ann", "guess {study("ann")[0]}\n")
+    close("ann")
+    expect send("bob", "fold\n").ends_with("The next round begins shortly.\n")
+    wait(9s + 600ms)
+    expect receive("bob") == ""
+    wait(500ms)
+    expect receive("bob").starts_with("\n{key_line(bobs_key)}=== Round 2 of 4 ===\n")
+
+    reply = rejoin("ann", key)
+    expect reply
+      == "Welcome back, ann. Round 2 of 4. Totals: ann 100, bob 0.\n" + send("ann", "look\n")
+    expect reply.ends_with(
+      "You have 3 guesses left.\nThe picture is worth 100. Turn 1 of 24: bob's move.\n"
+    )
+  })
+}
+
+fn with_options(options: [Text], scenario: fn()) {
+  scenarios.run(main, settings: ["--listen", "127.0.0.1:8090"] + options, scenario)
+}
+
+test "coming back neither clears a warning nor buys time" with scenarios {
+  with_options(["--turn-time", "2s"], () => {
+    (key, _) = start_in_den()
+    close("ann")
+    wait(2s)
+    expect receive("bob")
+      == "{ann_is_away}ann runs out of time.\nThe picture is worth 97. Turn 2 of 24: YOUR move.\n"
+    expect rejoin("ann", key).ends_with("Turn 2 of 24: bob's move.\n{warning}")
+
+    passed_at = checkpoint().at
+    _ = send("bob", "pass\n")
+    wait(900ms)
+    close("ann")
+    expect rejoin("ann", key).ends_with("Turn 3 of 24: YOUR move.\n{warning}")
+    expect receive("bob") == "{ann_is_away}ann is back.\n"
+
+    wait(2s + 250ms - Duration.from_ms(checkpoint().at - passed_at))
+    for player in ["ann", "bob"] {
+      expect receive(player).starts_with("ann runs out of time again, and is out of this round.\n")
+    }
+
+    // A warning means nothing to someone who's out.
+    expect rejoin("ann2", key).ends_with("Turn 4 of 24: bob's move.\n")
+  })
+}
+
+test "a player who's away at the end can win, and then leaves" with scenarios {
+  with_server(() => {
+    (key, _) = start_in_den()
+    for _ in 0..3 {
+      _ = send("ann", "guess {study("ann")[0]}\n")
+      _ = send("bob", "fold\n")
+      wait(11s)
+    }
+
+    _ = send("ann", "fold\n")
+    close("ann")
+    expect receive("bob").ends_with(ann_is_away)
+    expect send("bob", "fold\n")
+      .ends_with("Game over: ann wins. Type start to play again.\nann has left.\n")
+    expect send("bob", "start\n") == "A game needs at least two players.\n"
+    expect rejoin("ann", key) == no_seat
+  })
+}
+
+test "the totals list those who are away, but not those who have left" with scenarios {
+  with_server(() => {
+    keys = four.map(player => key_in(send(player, "join {player}\n")))
+    _ = send("ann", "start\n")
+    _ = send("bob", "quit\n")
+    for player in ["ann", "cy"] { close(player) }
+    expect rejoin("cy", keys[2])
+      .starts_with("Welcome back, cy. Round 1 of 4. Totals: ann 0, cy 0, dee 0.\n")
+  })
+}
+
+test "a seat is held when it's the server that ends the connection" with scenarios {
+  flood = each("x".repeat(1000), "help\n".repeat(200))
+  with_server(() => {
+    (key, _) = start_in_den()
+    _ = write_bytes("ann", flood, 0s)
+    wait(61s)
+    expect receive("bob").contains(ann_is_away)
+    expect rejoin("ann2", key).starts_with(back_in_round_1)
   })
 }

@@ -24,13 +24,17 @@ fn Outbox.add_line(edit self, line: Str) {
 // No two connections ever have the same one.
 pub type ConnectionId = Int
 
+type Presence = connected(ConnectionId) | away
+
 type Member {
   name: Name,
   key: Key,
-  connection: ConnectionId,
+  presence: Presence,
   style: Style = :plain,
   outbox: Outbox = Outbox {},
 }
+
+fn Member.is_away(self) -> Bool { @presence is :away }
 
 pub type Room { turn_time: Duration, members: List<Member> = [], game: Game? = none }
   claim @members.size <= max_players
@@ -43,6 +47,11 @@ pub type Room { turn_time: Duration, members: List<Member> = [], game: Game? = n
 
   // The members stay in the order that they sat down, which is how `start` seats them.
   claim every method except [join, leave, refusal_to_join] { @names() == (old self).names() }
+
+  // A seat is only held during a game.
+  claim if @game is none {
+    every member in @members { not member.is_away() }
+  }
 
   // Everyone at the table has a seat in its game, and hasn't left it.
   claim if @game is some(game) {
@@ -76,7 +85,7 @@ pub fn Room.has_key(self, key: Str) -> Bool { @members.any(member => member.key 
 
 // The name of the player whose seat this connection has, if it still has one.
 pub fn Room.player_on(self, connection: ConnectionId) -> Name? {
-  @members.first_where(member => member.connection == connection)?.name
+  @members.first_where(member => member.presence == :connected(connection))?.name
 }
 
 pub fn Room.join(edit self, name: Name, key: Key, connection: ConnectionId) fails Refusal {
@@ -86,7 +95,7 @@ pub fn Room.join(edit self, name: Name, key: Key, connection: ConnectionId) fail
   claim if succeeds { @game is none and @names() == (old self).names() + [name] }
   claim if succeeds and wording.has_sat_down(name, @names()) returns line {
     @members[(old @members).size].was_told(
-      Member { name, key, connection },
+      Member { name, key, presence: :connected(connection) },
       "{line}\n{wording.how_to_rejoin(key)}",
     ) and every position, was in old @members { @members[position].was_told(was, line) }
   }
@@ -94,18 +103,31 @@ pub fn Room.join(edit self, name: Name, key: Key, connection: ConnectionId) fail
   if @game is not none { fail Refusal.table_busy }
   if @members.size >= max_players { fail Refusal.table_full }
   if @members.any(member => member.name == name) { fail Refusal.name_taken }
-  @members.push(Member { name, key, connection })
+  @members.push(Member { name, key, presence: :connected(connection) })
   @tell_everyone(wording.has_sat_down(name, @names()))
   @tell(name, wording.how_to_rejoin(key))
+}
+
+// Keeps the seat of a player who has lost their connection. The game isn't told, so it treats them
+// as it would a silent player.
+pub fn Room.hold_seat(edit self, name: Str) {
+  require @has_game()
+
+  position = @position_of(name)
+  @members[position].presence = :away
+  @members[position].outbox = Outbox { is_last: true }  // It takes no news while they're away.
+  @tell_everyone(wording.is_away(name))
 }
 
 // Gives a key's seat to a new connection. What the old one had yet to be sent is dropped.
 pub fn Room.rejoin(edit self, key: Str, connection: ConnectionId) fails Refusal {
   position = @members.find_where(member => member.key == key) else fail Refusal.no_seat_held
+  name = @members[position].name
+  if @members[position].is_away() { @tell_everyone(wording.is_back(name)) }
   edit member = @members[position]
-  member.connection = connection
+  member.presence = :connected(connection)
   member.outbox = Outbox {}
-  member.outbox.add_line(wording.welcome_back(@game, member.name, member.style))
+  member.outbox.add_line(wording.welcome_back(@game, name, member.style))
 }
 
 pub fn Room.leave(edit self, name: Str, now: MonotonicTime) {
@@ -259,8 +281,13 @@ fn Room.announce_departure(edit self, name: Str, was_unveiled: Bool) {
   @clear_finished_game()
 }
 
+// Whoever is away leaves just after the result, since a seat is only held during a game.
 fn Room.clear_finished_game(edit self) {
-  if @game?.stage() == :over { @game = none }
+  if @game?.stage() != :over { return }
+  absent = @members.filter(member => member.is_away()).map(member => member.name)
+  @members.retain(member => not member.is_away())
+  @game = none
+  if not absent.is_empty() { @tell_everyone(wording.have_left(absent)) }
 }
 
 // Tells each player what's meant for their own seat.

@@ -6,7 +6,7 @@ spec fn Member.was_told(self, was: Member, line: Str) -> Bool {
   is_too_much = was.outbox.text.size + line.size > max_outbox_size
   @name == was.name
     and @key == was.key
-    and @connection == was.connection
+    and @presence == was.presence
     and @style == was.style
     and if was.outbox.is_last {
       @outbox == was.outbox

@@ -30,7 +30,13 @@ pub fn has_sat_down(name: Str, names: [Text]) -> Text {
 
 pub fn how_to_rejoin(key: Key) -> Text { "If you lose your connection, type: rejoin {key}" }
 
+pub fn is_away(name: Str) -> Text { "{name} has lost the connection." }
+
+pub fn is_back(name: Str) -> Text { "{name} is back." }
+
 pub fn has_left(name: Str) -> Text { "{name} has left." }
+
+pub fn have_left(names: [Text]) -> Text { names.map(name => has_left(name)).join("\n") }
 
 // All that one seat is told when a rival has left the game. No picture is unveiled twice.
 pub fn departure(game: Game, name: Str, was_unveiled: Bool, seat: Seat, style: Style) -> Text {
