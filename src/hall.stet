@@ -15,6 +15,7 @@ pub shared port Shared = SharedState<Hall>
 
 pub type Hall {
   turn_time: Duration,
+  rejoin_time: Duration,
   rooms: Table<Text, Room> = Table(),
   table_by_key: Table<Key, Text> = Table(),
   last_connection: ConnectionId = 0,
@@ -25,8 +26,8 @@ fn Hall.visit_tables(edit self, edit visitor: Visitor) {
   @table_by_key.visit(edit visitor)
 }
 
-pub fn new(turn_time: Duration) -> SharedState<Hall> {
-  shared_state.new(Hall { turn_time }, Hall.visit_tables)
+pub fn new(turn_time: Duration, rejoin_time: Duration) -> SharedState<Hall> {
+  shared_state.new(Hall { turn_time, rejoin_time }, Hall.visit_tables)
 }
 
 // Any change in which players may come or go is made through this, so that a key lasts just as long
@@ -79,7 +80,7 @@ pub fn rejoin(given_key: Str) -> Place {
   (table, connection) = shared_state.change(Shared, (hall, tx) => {
     found: Text = hall.table_by_key.get(given_key) else fail Refusal.no_seat_held
     id = hall.next_connection()
-    hall.change_room(edit tx, found, room => room.rejoin(given_key, id))
+    hall.change_room(edit tx, found, room => room.rejoin(given_key, id, Clock.monotonic()))
     (found, id)
   })
 
@@ -90,8 +91,10 @@ pub fn rejoin(given_key: Str) -> Place {
 fn disconnect(table: Str, connection: ConnectionId) {
   shared_state.change(Shared, (hall, tx) => {
     player = hall.player_on(table, connection) else return
+    now = Clock.monotonic()
+    until = now + hall.rejoin_time
     hall.change_room(edit tx, table, room => {
-      if room.has_game() { room.hold_seat(player) } else { room.leave(player, Clock.monotonic()) }
+      if room.has_game() { room.hold_seat(player, until) } else { room.leave(player, now) }
     })
   })
 }
@@ -113,7 +116,7 @@ pub fn Place.tell(self, line: Str) {
   })
 }
 
-// Moves on each game whose deadline has passed, until the server stops.
+// Moves on each table where a deadline has passed, until the server stops.
 pub fn keep_time() {
   while tasks.sleep(tick_interval) is :woke {
     now = Clock.monotonic()
@@ -128,7 +131,10 @@ pub fn keep_time() {
 fn tick(table: Str) {
   shared_state.change(Shared, (hall, tx) => {
     if not hall.rooms.has(table) { return }  // Its players may have just left.
-    hall.change_room(edit tx, table, room => room.tick(Clock.monotonic()))
+    now = Clock.monotonic()
+    hall.change_room(edit tx, table, room => {
+      while room.is_due(now) { room.tick(now) }
+    })
   })
 }
 

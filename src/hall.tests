@@ -1,4 +1,4 @@
-test "a connection whose seat was taken can't act, hear or leave" with Shared = new(45s) {
+test "a connection whose seat was taken can't act, hear or leave" with Shared = new(45s, 2m) {
   first = join("den", "ann")
   bob = join("den", "bob")
   second = rejoin(key_at(0))
@@ -14,7 +14,7 @@ test "a connection whose seat was taken can't act, hear or leave" with Shared = 
   expect not bob.has_output() and not second.has_output()
 }
 
-test "nor does it get the seat of a later player with the same name" with Shared = new(45s) {
+test "nor does it get the seat of a later player with the same name" with Shared = new(45s, 2m) {
   first = join("den", "ann")
   _ = rejoin(key_at(0)).quit()
   expect first.take_outbox().text == seat_taken and not first.is_in_game()

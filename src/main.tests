@@ -886,3 +886,55 @@ test "a seat is held when it's the server that ends the connection" with scenari
     expect rejoin("ann2", key).starts_with(back_in_round_1)
   })
 }
+
+test "a player who's away for too long leaves, after two minutes by default" with scenarios {
+  (options, limit): (List<Text>, Duration) = each(([], 2m), (["--rejoin-time", "2s"], 2s))
+  with_options(options + ["--turn-time", "1h"], () => {
+    (key, _) = start_in_den()
+    close("ann")
+    expect receive("bob") == ann_is_away
+    wait(limit - 400ms)
+    expect receive("bob") == ""
+    wait(400ms)
+    ending = receive("bob")
+    expect ending.starts_with("ann has left.\n\nIt was the ")
+    expect ending.ends_with("Game over: bob wins. Type start to play again.\n")
+    expect rejoin("ann", key) == no_seat
+  })
+}
+
+test "seats are held for a whole table, and coming back stops the count" with scenarios {
+  with_options(["--rejoin-time", "2s"], () => {
+    keys = start_in_den()
+    for _ in 0..3 {
+      for player in ["ann", "bob"] { close(player) }
+      wait(1s)
+      expect rejoin("ann", keys.0).ends_with("Turn 1 of 24: YOUR move.\n")
+      expect rejoin("bob", keys.1).ends_with("Turn 1 of 24: ann's move.\n")
+    }
+
+    wait(5s)
+    expect receive("ann") == "bob is back.\n" and receive("bob") == ""
+  })
+}
+
+test "a table that nobody comes back to is free again" with scenarios {
+  with_options(["--rejoin-time", "2s"], () => {
+    (_, bobs_key) = start_in_den()
+    close("ann")
+    wait(1s)
+    close("bob")
+    wait(1s + 300ms)
+    expect rejoin("bob", bobs_key) == no_seat
+    expect send("bob", "join bob den\n").starts_with("bob sits down. At the table: bob.\n")
+  })
+}
+
+test "a time of under a second or over an hour is refused" with scenarios {
+  option = each("--turn-time", "--rejoin-time")
+  time = each("0s", "2h")
+  with_server(() => {
+    ended = scenarios.run_command("--listen 127.0.0.1:8091 {option} {time}")
+    expect ended.exit_code == 2 and ended.stderr == "error: {option} must be 1s to 1h\n"
+  })
+}

@@ -24,7 +24,7 @@ fn Outbox.add_line(edit self, line: Str) {
 // No two connections ever have the same one.
 pub type ConnectionId = Int
 
-type Presence = connected(ConnectionId) | away
+type Presence = connected(ConnectionId) | away(until: MonotonicTime)
 
 type Member {
   name: Name,
@@ -34,7 +34,11 @@ type Member {
   outbox: Outbox = Outbox {},
 }
 
-fn Member.is_away(self) -> Bool { @presence is :away }
+fn Member.is_away(self) -> Bool { @presence is :away(_) }
+
+fn Member.is_overdue(self, now: MonotonicTime) -> Bool {
+  @presence is :away(until) and until <= now
+}
 
 pub type Room { turn_time: Duration, members: List<Member> = [], game: Game? = none }
   claim @members.size <= max_players
@@ -110,18 +114,20 @@ pub fn Room.join(edit self, name: Name, key: Key, connection: ConnectionId) fail
 
 // Keeps the seat of a player who has lost their connection. The game isn't told, so it treats them
 // as it would a silent player.
-pub fn Room.hold_seat(edit self, name: Str) {
+pub fn Room.hold_seat(edit self, name: Str, until: MonotonicTime) {
   require @has_game()
 
   position = @position_of(name)
-  @members[position].presence = :away
+  @members[position].presence = :away(until)
   @members[position].outbox = Outbox { is_last: true }  // It takes no news while they're away.
   @tell_everyone(wording.is_away(name))
 }
 
 // Gives a key's seat to a new connection. What the old one had yet to be sent is dropped.
-pub fn Room.rejoin(edit self, key: Str, connection: ConnectionId) fails Refusal {
+pub fn Room.rejoin(edit self, key: Str, connection: ConnectionId, now: MonotonicTime)
+    fails Refusal {
   position = @members.find_where(member => member.key == key) else fail Refusal.no_seat_held
+  if @members[position].is_overdue(now) { fail Refusal.no_seat_held }
   name = @members[position].name
   if @members[position].is_away() { @tell_everyone(wording.is_back(name)) }
   edit member = @members[position]
@@ -233,10 +239,27 @@ pub fn Room.is_due(self, now: MonotonicTime) -> Bool {
   // The hall only ticks a table that's due, so this mustn't overlook one.
   claim if @game is some(game) and after_tick(game, now) returns (_, some(_)) { result }
 
-  @game?.is_due(now) else false
+  (@game?.is_due(now) else false) or @members.any(member => member.is_overdue(now))
 }
 
+// Acts on the earliest deadline that has passed, so that how often the clock is checked can't
+// change who leaves first, or who's still there to win.
 pub fn Room.tick(edit self, now: MonotonicTime) {
+  if @next_to_leave(now) is some(name) { @leave(name, now) } else { @tick_game(now) }
+}
+
+// Whose time to come back ran out first, unless the game's own deadline was no later.
+fn Room.next_to_leave(self, now: MonotonicTime) -> Name? {
+  game = try @game
+  holds = @members.filter_map(member => {
+    if member.presence is :away(until) { (member.name, until) } else { none }
+  })
+
+  (name, until) = try holds.min_by(hold => hold.1)
+  if until <= now and not game.is_due(until) { name } else { none }
+}
+
+fn Room.tick_game(edit self, now: MonotonicTime) {
   claim if old @game is some(game) and after_tick(game, now) returns (next, happened) {
     if happened is some(event) {
       @has_announced(old self, next, event)

@@ -85,3 +85,35 @@ test "a player is put out just when they miss the turn after a warning" (steps: 
     }
   }
 }
+
+// Ann and then bob lose their connections, and are held for these times. The first turn is ann's,
+// and ends after 30 seconds. Returns the news that cy has when the clock is next checked.
+fn news_after_holds(ann_held: Duration, bob_held: Duration) -> List<Text> {
+  var room = Room(30s), start = Clock.monotonic()
+  for name in [Name("ann"), "bob", "cy", "dee"] { room.seat(name) }
+  room.handle("ann", :start, start, 1)
+  room.hold_seat("ann", start + ann_held)
+  room.hold_seat("bob", start + bob_held)
+  _ = room.take_outbox("cy")
+  while room.is_due(start + 31s) { room.tick(start + 31s) }
+  room.take_outbox("cy").text
+    .lines()
+    .filter(line => not line.starts_with("The"))
+    .map(line => copy line)
+}
+
+test news_after_holds {
+  29s, 28s => ["bob has left.", "ann has left."]
+  29s, 32s => ["ann has left."]
+  31s, 29s => ["bob has left.", "ann runs out of time.", "ann has left."]
+  30s, 30s => ["ann runs out of time.", "ann has left.", "bob has left."]
+}
+
+test "a key expires on time, even before the clock is checked" {
+  var room = Room(30s), until = Clock.monotonic() + 2s
+  for name in [Name("ann"), "bob"] { room.seat(name) }
+  room.handle("ann", :start, Clock.monotonic(), 1)
+  room.hold_seat("ann", until)
+  expect room.rejoin(key_of("ann"), 1, until) fails :no_seat_held
+  expect room.rejoin(key_of("ann"), 1, until - 1ms) succeeds
+}
