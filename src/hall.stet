@@ -1,6 +1,6 @@
 // All the tables, which every connection shares. A change runs on a draft, so if it fails or
 // panics, the tables stay as they were. A table lasts while someone sits at it, so the listener's
-// limit on connections limits them too.
+// limit on connections and the limit on held seats limit them too.
 import shared_state { SharedState, Table, Tx, Visitor }
 import tasks
 import ./command { Name, Request }
@@ -9,6 +9,7 @@ import ./room { ConnectionId, Outbox, Refusal, Room }
 
 const output_added = tasks.Notify.new()
 const tick_interval = 250ms
+const max_held_seats = 1000
 const seat_taken = "Your seat was taken by a new connection. Goodbye.\n"
 
 pub shared port Shared = SharedState<Hall>
@@ -18,6 +19,7 @@ pub type Hall {
   rejoin_time: Duration,
   rooms: Table<Text, Room> = Table(),
   table_by_key: Table<Key, Text> = Table(),
+  held_seats: Int = 0,  // for players who are away, at all the tables
   last_connection: ConnectionId = 0,
 }
 
@@ -31,11 +33,13 @@ pub fn new(turn_time: Duration, rejoin_time: Duration) -> SharedState<Hall> {
 }
 
 // Any change in which players may come or go is made through this, so that a key lasts just as long
-// as its seat, and a table as long as its players.
+// as its seat, a table lasts as long as its players, and the count of held seats stays true.
 fn Hall.change_room<E>(edit self, edit tx: Tx, table: Str, change: fn(edit Room) fails E) fails E {
   edit room = @rooms.at_to_edit(table)
   keys = room.keys()
+  held_before = room.held_seats()
   change(edit room)
+  @held_seats += room.held_seats() - held_before
   for key in keys {
     if not room.has_key(key) { @table_by_key.remove(key) }
   }
@@ -93,8 +97,13 @@ fn disconnect(table: Str, connection: ConnectionId) {
     player = hall.player_on(table, connection) else return
     now = Clock.monotonic()
     until = now + hall.rejoin_time
+    can_hold = hall.held_seats < max_held_seats
     hall.change_room(edit tx, table, room => {
-      if room.has_game() { room.hold_seat(player, until) } else { room.leave(player, now) }
+      if room.has_game() and can_hold {
+        room.hold_seat(player, until)
+      } else {
+        room.leave(player, now)
+      }
     })
   })
 }

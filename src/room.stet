@@ -87,6 +87,8 @@ pub fn Room.keys(self) -> List<Key> { @members.map(member => member.key) }
 
 pub fn Room.has_key(self, key: Str) -> Bool { @members.any(member => member.key == key) }
 
+pub fn Room.held_seats(self) -> Int { @members.count(member => member.is_away()) }
+
 // The name of the player whose seat this connection has, if it still has one.
 pub fn Room.player_on(self, connection: ConnectionId) -> Name? {
   @members.first_where(member => member.presence == :connected(connection))?.name

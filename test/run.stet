@@ -11,11 +11,19 @@ const players: List<Text> = ["ann", "bob", "cy", "dee"]
 fn main() {
   program = Env.get("PROGRAM") else panic("PROGRAM isn't set")
   port = settings.port("PORT") else panic("PORT isn't set")
-  command = exec.any_program(program, ["--listen", "127.0.0.1:{port}", "--turn-time", "10m"])
+  command = exec.any_program(program, [
+    "--listen",
+    "127.0.0.1:{port}",
+    "--turn-time",
+    "10m",
+    "--rejoin-time",
+    "10m",
+  ])
   :started(server) = exec.start(command, exec.Start { output: :pipe, error: :inherit })
     else panic("the server didn't start")
   if Exec.stream(server, :output)?.next() is none { panic("the server didn't start") }
 
+  fill_and_free_held_seats(port)
   _ = tasks.map_index(table_count, number => {
     clients = players.map(_ => net.connect("127.0.0.1", port))
     play_longest_round(clients, "table{number}")
@@ -27,6 +35,44 @@ fn main() {
   ask(client, "{longest_line} \n", "That line is too long.")
 
   if exec.stop(server, :term, 10s) is not :exited(0) { panic("the server didn't stop cleanly") }
+}
+
+// Whole tables drop out of their games until the server holds all the seats that it can. Then they
+// all come back, and quit.
+fn fill_and_free_held_seats(port: net.Port) {
+  keys = List.filled_by(250, number => abandon_game(port, "held{number}"))
+
+  clients = players.map(_ => net.connect("127.0.0.1", port))
+  _ = start_game(clients, "extra")
+  ask(clients[0], "x".repeat(300), "That line is too long.")
+  wait_for(clients[1], "ann has left.")
+  for client in clients[1..] { ask(client, "quit\n", "Goodbye.") }
+
+  _ = tasks.map(keys, max_tasks: table_count, table_keys => {
+    returned = players.map(_ => net.connect("127.0.0.1", port))
+    for seat, client in returned {
+      ask(client, "rejoin {table_keys[seat]}\n", "Welcome back, {players[seat]}. Round 1 of 4.")
+    }
+
+    for client in returned { ask(client, "quit\n", "Goodbye.") }
+  })
+}
+
+// Returns the keys of four players, once the server has ended each one's connection.
+fn abandon_game(port: net.Port, table: Str) -> List<Text> {
+  clients = players.map(_ => net.connect("127.0.0.1", port))
+  keys = start_game(clients, table)
+  for client in clients { ask(client, "x".repeat(300), "That line is too long.") }
+  keys
+}
+
+fn start_game(clients: [net.Conn], table: Str) -> List<Text> {
+  for seat, client in clients { ask(client, "join {players[seat]} {table}\n", "sits down") }
+  clients[0].add("start\n".bytes)
+  clients.map(client => {
+    above = read_until(client, "\n=== Round 1").cut_text("\n=== Round 1").0
+    copy above.last_bytes(12)
+  })
 }
 
 // Every turn is a slide, drawn in color. Then it waits for the server's clock to begin round 2.
@@ -51,10 +97,14 @@ fn ask(client: net.Conn, request: Str, awaited: Str) {
   wait_for(client, awaited)
 }
 
-fn wait_for(client: net.Conn, awaited: Str) {
+fn wait_for(client: net.Conn, awaited: Str) { _ = read_until(client, awaited) }
+
+fn read_until(client: net.Conn, awaited: Str) -> Text {
   var text = ""
   while not text.contains(awaited) {
     chunk = client.next() else panic("the connection closed before: {awaited}")
     text.add(chunk.utf8_lossy())
   }
+
+  text
 }
