@@ -938,3 +938,72 @@ test "a time of under a second or over an hour is refused" with scenarios {
     expect ended.exit_code == 2 and ended.stderr == "error: {option} must be 1s to 1h\n"
   })
 }
+
+test "of three who send one key at once, just one keeps the seat" with scenarios {
+  has_dropped = each(false, true)
+  with_server(() => {
+    (key, _) = start_in_den()
+    if has_dropped { close("ann") }
+    _ = receive("bob")
+    replies = simulate(only: [], () => tasks.map_index(3, i => send("ann{i}", "rejoin {key}\n")))
+    expect replies.count(reply => reply.ends_with(seat_taken)) == 2
+    expect receive("bob") == if has_dropped { "ann is back.\n" } else { "" }
+
+    keeper = replies.find_where(reply => not reply.ends_with(seat_taken)) else panic("one is left")
+    expect send("ann{keeper}", "pass\n").starts_with("ann passes.\n")
+  })
+}
+
+test "a rejoin that races the old connection's end leaves one story" with scenarios {
+  has_quit = each(false, true)
+  with_server(() => {
+    (key, _) = start_in_den()
+    _ = receive("ann2")
+    replies = simulate(only: [], () => tasks.map_index(2, i => {
+      if i == 0 { return send("ann2", "rejoin {key}\n") }
+      if has_quit { return send("ann", "quit\n") }
+      close("ann")
+      ""
+    }))
+
+    news = receive("bob")
+    if replies[0] == no_seat {
+      expect replies[1] == "Goodbye.\n" and news.starts_with("ann has left.\n")
+    } else {
+      expect replies[1] == if has_quit { seat_taken } else { "" }
+      expect news == "" or not has_quit and news == "{ann_is_away}ann is back.\n"
+      wait(30s)
+      expect send("ann2", "pass\n").starts_with("ann passes.\n")
+    }
+  })
+}
+
+test "a rejoin at the last moment is either in time or refused" with scenarios {
+  with_options(["--rejoin-time", "2s"], () => {
+    (key, _) = start_in_den()
+    _ = receive("ann2")
+    closed_at = checkpoint().at
+    close("ann")
+    wait(2s - Duration.from_ms(checkpoint().at - closed_at + each(-2..=2)))
+    reply = simulate(only: [], () => send("ann2", "rejoin {key}\n"))
+    wait(5s)
+    if reply == no_seat {
+      expect receive("bob").starts_with("{ann_is_away}ann has left.\n")
+    } else {
+      expect reply.starts_with(back_in_round_1) and receive("bob") == "{ann_is_away}ann is back.\n"
+    }
+  })
+}
+
+test "a seat can be taken from a connection that has stopped reading" with scenarios {
+  with_server(() => {
+    (key, _) = start_in_den()
+    _ = write_bytes("ann", "help\n".repeat(200) + "fold\n", 0s)
+    wait(1s)
+    expect rejoin("ann2", key).starts_with(back_in_round_1)
+
+    // Its fold had yet to be read, and now never counts.
+    expect write_bytes("ann", "", 1s).bytes().ends_with(seat_taken)
+    expect receive("bob") == "" and receive("ann2") == ""
+  })
+}

@@ -117,3 +117,61 @@ test "a key expires on time, even before the clock is checked" {
   expect room.rejoin(key_of("ann"), 1, until) fails :no_seat_held
   expect room.rejoin(key_of("ann"), 1, until - 1ms) succeeds
 }
+
+type Happening = drop(Seat) | come_back(Seat) | quit(Seat) | move(Seat, Move) | seconds(Pause)
+type Pause = Int where 0 <= it <= 40
+
+// The second table is a plain model: nobody there ever drops. Someone who's away at the first just
+// says nothing, and quits when they've been away for a minute.
+test "dropping and coming back is the same as sitting silent" (happenings: List<Happening>) {
+  names: List<Name> = ["ann", "bob", "cy", "dee"]
+  var room = Room(30s), now = Clock.monotonic(), seconds_away: List<Int?> = List.filled(4, none)
+  for name in names { room.seat(name) }
+  room.handle("ann", :start, now, 1)
+  var silent = copy room
+  for happening in happenings {
+    here = List.filled_by(4, seat => silent.names().has(names[seat]) and seconds_away[seat] is none)
+    match happening {
+      :drop(seat) if here[seat] => {
+        room.hold_seat(names[seat], now + 1m)
+        seconds_away[seat] = 0
+      }
+      :come_back(seat) if silent.names().has(names[seat]) => {
+        room.rejoin(key_of(names[seat]), 1, now)
+        seconds_away[seat] = none
+      }
+      :come_back(seat) => expect room.rejoin(key_of(names[seat]), 1, now) fails :no_seat_held
+      :quit(seat) if here[seat] => {
+        room.leave(names[seat], now)
+        silent.leave(names[seat], now)
+      }
+      :move(seat, move) if here[seat] => {
+        room.handle(names[seat], :play(move), now, 2)
+        silent.handle(names[seat], :play(move), now, 2)
+      }
+      :drop(_) | :quit(_) | :move(_, _) => {}
+      :seconds(count) => for _ in 0..count {
+        now += 1s
+        while room.is_due(now) { room.tick(now) }
+        silent.tick(now)
+        for seat, name in names {
+          seconds_away[seat] = seconds_away[seat].map(away => away + 1)
+          if seconds_away[seat] == 60 and silent.names().has(name) { silent.leave(name, now) }
+        }
+      }
+    }
+
+    expect room.game?.stage() == silent.game?.stage()
+    expect room.game?.contestants == silent.game?.contestants
+    expect room.game?.round == silent.game?.round
+    for seat, name in names {
+      is_seated = silent.names().has(name) and (silent.has_game() or seconds_away[seat] is none)
+      expect room.names().has(name) == is_seated
+      if not is_seated { continue }
+      text = room.take_outbox(name).text
+      expect names.all(other => other == name or not text.contains(key_of(other)))
+    }
+
+    if not room.has_game() { return }
+  }
+}
