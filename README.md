@@ -7,13 +7,14 @@ A picture-guessing contest for two to four players. The server hides a picture o
     stet build
     tmp/main --listen 127.0.0.1:9000
 
-Add `--turn-time 20s` to change the 45 seconds that a turn may take. Each player connects with a line-by-line client, such as `nc 127.0.0.1 9000`, and types `join NAME`. When everyone's there, anyone types `start`.
+Add `--turn-time 20s` to change the 45 seconds that a turn may take, and `--rejoin-time 5m` to change the 2 minutes that a seat is held after a lost connection. Both take 1s to 1h. Each player connects with a line-by-line client, such as `nc 127.0.0.1 9000`, and types `join NAME`. When everyone's there, anyone types `start`.
 
 ## Play it
 
 | Type | To |
 |-|-|
 | `join ann`, `join ann den` | sit at the main table, or at one that you name |
+| `rejoin KEY` | take your seat back, from a new connection |
 | `start` | begin a game |
 | `red left 12`, `r l 12` | slide a pane by that many squares, on your turn |
 | `pass` | leave the panes alone, on your turn |
@@ -49,6 +50,18 @@ The picture is worth 94. Turn 3 of 24: YOUR move.
 A picture is worth 100, less 3 for each turn taken and 5 for each right answer so far. A round has up to 24 turns, and then a last call for guesses. A game has four rounds, or three for three players, and the highest total wins.
 
 If you run out of time on two of your turns in a round, with no slide, pass or guess of yours accepted in between, you're out of that round, as if you had folded. You're warned after the first. A wrong guess keeps you in, on anyone's turn, but `look`, a refused move and a free guess don't. You keep your seat and your total, and begin the next round with no misses. So a player who sends nothing costs the others two turn times at most in a round. The server can't tell thinking from absence, though, and a slow player who keeps moving can still use every turn.
+
+## If you lose your connection
+You're given a key when you sit down, and told it again before each round. Keep it to yourself, since it's all that anyone needs to take your seat.
+
+If your connection ends during a game, your seat is held for 2 minutes, with your total, lens and guesses. Play goes on as if you were silent, so your turns run out and a warning counts. Connect again and type `rejoin KEY` to be shown the totals and your board. The key also works if the server hasn't noticed the drop, and it then closes the old connection. If you're still away when the game ends you can win it, and then you leave.
+
+**Closing your client during a game holds your seat too, so `quit` is the way to leave.** With no game on, either one leaves at once.
+
+## Limits
+- A picture is hidden from people, but not from programs. A short script can name it from the opening board.
+- Anyone who knows a table's name can sit there, and one person can take two seats.
+- The server holds 1,000 seats at most for players who are away. Beyond that, a player who loses their connection leaves at once.
 
 ## What's proved
 **Seeing**

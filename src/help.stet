@@ -6,6 +6,7 @@ pub const welcome = """
   THROUGH COLORED PANES
   A picture is hidden in colored noise. Slide the panes to filter the noise out,
   and name the picture before your rivals do. Type help for the rules.
+  Lost your connection? Take your seat back with the key you got: rejoin KEY
   To sit down, type: join NAME, or join NAME TABLE
 
   """
@@ -27,7 +28,13 @@ pub const rules = """
   count. So a silent player costs the others two turn times at most in a round,
   but a slow one who keeps moving can use every turn.
 
+  You get a key when you sit down. Keep it to yourself. If your connection ends
+  during a game, your seat is held for a while (usually 2 minutes), and play
+  goes on as if you were silent. Connect again, and send your key to get it back.
+  Closing your client holds your seat too, so type quit when you mean to leave.
+
     join NAME [TABLE]   sit down; friends meet by naming the same table
+    rejoin KEY          take your seat back, from a new connection
     start               begin a game for the 2 to 4 players at your table
     red left 12         on your turn, slide a pane (r l 12 for short)
                         red, green or blue; left, right, up or down
@@ -45,7 +52,7 @@ pub fn picture_list() -> Text {
   "The picture is one of these:\n{rows.join(",\n")}"
 }
 
-expect rules.lines().all(line => line.size <= 80)
+expect [welcome, rules].all(text => text.lines().all(line => line.size <= 80))
 
 expect picture_list().lines()[1]
   == "  anchor, apple, balloon, bicycle, butterfly, cactus, cake, camera,"

@@ -282,10 +282,11 @@ test "leaving between rounds doesn't unveil the picture again" with scenarios {
 
 test "help is there before and after sitting down" with scenarios {
   with_server(() => {
-    _ = receive("ann")
+    expect receive("ann").contains("rejoin KEY")
     answers = send("ann", "help\npictures\n")
     expect answers.contains("guess WORD") and answers.ends_with("tree, umbrella\n")
     expect answers.contains("Run out of time on two of your turns")
+    expect answers.contains("rejoin KEY") and answers.contains("your seat is held")
     seat(["ann"])
     expect send("ann", "help\npictures\n") == answers
   })
