@@ -49,8 +49,12 @@ pub type Room { turn_time: Duration, members: List<Member> = [], game: Game? = n
     every other in 0..position { @members[other].name != member.name }
   }
 
-  // The members stay in the order that they sat down, which is how `start` seats them.
-  claim every method except [join, leave, refusal_to_join] { @names() == (old self).names() }
+  // The members stay in the order that they sat down, which is how `start` seats them. Only those
+  // who are away go when a game ends.
+  claim every method except [join, leave, tick, refusal_to_join] {
+    @names() == (old self).names()
+      or (@game is none and @names() == present(old @members).map(member => member.name))
+  }
 
   // A seat is only held during a game.
   claim if @game is none {
@@ -109,9 +113,10 @@ pub fn Room.join(edit self, name: Name, key: Key, connection: ConnectionId) fail
   if @game is not none { fail Refusal.table_busy }
   if @members.size >= max_players { fail Refusal.table_full }
   if @members.any(member => member.name == name) { fail Refusal.name_taken }
+  news = wording.has_sat_down(name, @names() + [name])
+  @tell_everyone(news)
   @members.push(Member { name, key, presence: :connected(connection) })
-  @tell_everyone(wording.has_sat_down(name, @names()))
-  @tell(name, wording.how_to_rejoin(key))
+  @tell(name, "{news}\n{wording.how_to_rejoin(key)}")
 }
 
 // Keeps the seat of a player who has lost their connection. The game isn't told, so it treats them
@@ -139,15 +144,9 @@ pub fn Room.rejoin(edit self, key: Str, connection: ConnectionId, now: Monotonic
 }
 
 pub fn Room.leave(edit self, name: Str, now: MonotonicTime) {
-  claim @members.map(member => member.name)
-    == (old self).without(name).members.map(member => member.name)
-  claim if old @game is none { @game is none } else { Game.leave called }
+  claim @has_seen_off(old self, name, now)
+  claim if old @game is not none { Game.leave called }
   claim before Game.leave(game, seat, at) { game.contestants[seat].name == name and at == now }
-  claim if old @game is some(game)
-      and game.seat_of(name) returns seat
-      and after_leave(game, seat, now) returns next {
-    @has_announced_departure((old self).without(name), next, name, game.round.is_over())
-  }
 
   @members.retain(member => member.name != name)
   edit game = @game else return @tell_everyone(wording.has_left(name))
@@ -190,8 +189,9 @@ fn Room.start(edit self, now: MonotonicTime, seed: u64) {
     @game is some(game)
       and game.contestants.map(contestant => contestant.name) == @members.map(member => member.name)
       and game.turn_time == @turn_time
-      and @has_announced(old self, game, :round_began)
   }
+
+  claim if succeeds { @has_started(old self, now, seed) }
 
   if @game is not none { fail Refusal.already_started }
   if @members.size < min_players { fail Refusal.too_few_players }
@@ -209,6 +209,8 @@ fn Room.look(edit self, name: Str) {
 }
 
 fn Room.use_style(edit self, name: Str, style: Style) {
+  claim @has_restyled(old self, name, style)
+
   position = @position_of(name)
   @members[position].style = style
   @tell(name, if style is :ansi { "Color is on." } else { "Color is off." })
@@ -247,11 +249,23 @@ pub fn Room.is_due(self, now: MonotonicTime) -> Bool {
 // Acts on the earliest deadline that has passed, so that how often the clock is checked can't
 // change who leaves first, or who's still there to win.
 pub fn Room.tick(edit self, now: MonotonicTime) {
+  claim if (old self).next_to_leave(now) is some(name) {
+    @has_seen_off(old self, name, now)
+  } else {
+    @has_ticked_game(old self, now)
+  }
+
   if @next_to_leave(now) is some(name) { @leave(name, now) } else { @tick_game(now) }
 }
 
 // Whose time to come back ran out first, unless the game's own deadline was no later.
 fn Room.next_to_leave(self, now: MonotonicTime) -> Name? {
+  claim if result is some(name) {
+    any position, member in @members { member.name == name and @is_next_to_leave(position, now) }
+  } else {
+    every member in @members { not @is_out_of_time(member, now) }
+  }
+
   game = try @game
   holds = @members.filter_map(member => {
     if member.presence is :away(until) { (member.name, until) } else { none }
@@ -262,13 +276,7 @@ fn Room.next_to_leave(self, now: MonotonicTime) -> Name? {
 }
 
 fn Room.tick_game(edit self, now: MonotonicTime) {
-  claim if old @game is some(game) and after_tick(game, now) returns (next, happened) {
-    if happened is some(event) {
-      @has_announced(old self, next, event)
-    } else {
-      identical(self, old self)
-    }
-  }
+  claim @has_ticked_game(old self, now)
 
   edit game = @game else return
   spec was = game
@@ -294,6 +302,7 @@ fn Room.announce(edit self, event: Event) {
     wording.announcement(game, event, game.seat_of(was.name), was.style, was.key) returns _
   }
 
+  proof in_step(old @members, @members)
   @clear_finished_game()
 }
 
@@ -303,16 +312,24 @@ fn Room.announce_departure(edit self, name: Str, was_unveiled: Bool) {
   @tell_each(
     (game, seat, member) => wording.departure(game, name, was_unveiled, seat, member.style)
   )
+
+  prove @game is some(game) and every was in old @members {
+    wording.departure(game, name, was_unveiled, game.seat_of(was.name), was.style) returns _
+  }
+
+  proof in_step(old @members, @members)
   @clear_finished_game()
 }
 
 // Whoever is away leaves just after the result, since a seat is only held during a game.
 fn Room.clear_finished_game(edit self) {
+  claim if old @game is some(game) { @has_cleared(old self, game) }
+
   if @game?.stage() != :over { return }
-  absent = @members.filter(member => member.is_away()).map(member => member.name)
+  gone = @members.filter(member => member.is_away()).map(member => member.name)
   @members.retain(member => not member.is_away())
   @game = none
-  if not absent.is_empty() { @tell_everyone(wording.have_left(absent)) }
+  if not gone.is_empty() { @tell_everyone(wording.have_left(gone)) }
 }
 
 // Tells each player what's meant for their own seat.
@@ -355,6 +372,8 @@ pub fn Room.tell(edit self, name: Str, line: Str) {
 }
 
 fn Room.tell_everyone(edit self, line: Str) {
+  claim @has_told_everyone(old self, line)
+
   for edit member in @members { member.outbox.add_line(line) }
 }
 

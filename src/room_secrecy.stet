@@ -7,7 +7,7 @@ part of room
 // Whether two tables are the same in all that's public.
 spec fn Room.agrees_with(self, twin: Room) -> Bool {
   @turn_time == twin.turn_time
-    and @members.map(member => member.name) == twin.members.map(member => member.name)
+    and agree(@members, twin.members)
     and (@game is none) == (twin.game is none)
     and if @game is some(game) and twin.game is some(twin_game) { game.agrees_with(twin_game) }
 }
@@ -73,6 +73,7 @@ pub fn joining_keeps_secrets(
   proved require name != viewer or key == twin_key
   claim result and room.agrees_with(twin) and room.tells_same(twin, viewer)
 
+  prove room.names() == twin.names()
   room.refusal_to_join(name, key, connection) == twin.refusal_to_join(name, twin_key, connection)
 }
 
@@ -86,7 +87,10 @@ pub fn ticking_keeps_secrets(edit room: Room, edit twin: Room, viewer: Str, now:
   room.tick(now)
   twin.tick(now)
   prove room.gives_nothing_away(twin, viewer) by {
-    if was.game is some(game) and twin_was.game is some(twin_game) {
+    same_leaver(was, twin_was, now)
+    if was.next_to_leave(now) is some(name) {
+      seeing_off(was, twin_was, room, twin, viewer, name, now)
+    } else if was.game is some(game) and twin_was.game is some(twin_game) {
       tick_keeps_secrets(game, twin_game, now)
       if after_tick(game, now) returns (next, some(event))
           and after_tick(twin_game, now) returns (twin_next, _) {
@@ -106,31 +110,11 @@ pub fn leaving_keeps_secrets(
   proved require room.agrees_with(twin), room.tells_same(twin, viewer)
   claim room.gives_nothing_away(twin, viewer)
 
-  spec was = room.without(name)
-  spec twin_was = twin.without(name)
-  prove was.agrees_with(twin_was) by {
-    prove was.members.map(member => member.name)
-      == room.members.map(member => member.name).filter(each => each != name)
-    prove twin_was.members.map(member => member.name)
-      == twin.members.map(member => member.name).filter(each => each != name)
-  }
-
-  prove was.tells_same(twin_was, viewer)
+  spec was = room
+  spec twin_was = twin
   room.leave(name, now)
   twin.leave(name, now)
-  prove room.gives_nothing_away(twin, viewer) by {
-    if was.game is some(game)
-        and twin_was.game is some(twin_game)
-        and game.seat_of(name) returns seat {
-      prove twin_game.seat_of(name) == seat
-      leave_keeps_secrets(game, twin_game, seat, now)
-      same_stage(game, twin_game)
-      if after_leave(game, seat, now) returns next
-          and after_leave(twin_game, seat, now) returns twin_next {
-        departing(was, twin_was, room, twin, viewer, next, twin_next, name, game.round.is_over())
-      }
-    }
-  }
+  proof seeing_off(was, twin_was, room, twin, viewer, name, now)
 }
 
 pub fn moving_keeps_secrets(
@@ -197,12 +181,7 @@ pub fn starting_keeps_secrets(
   refusal = room.refusal_to_handle(name, :start, now, seed)
   twin_refusal = twin.refusal_to_handle(name, :start, now, twin_seed)
   prove if refusal is none { room.gives_nothing_away(twin, viewer) } by {
-    // Any two deals agree, and the rest is as for any other event.
-    deal_keeps_secrets(was.members.map(member => member.name), was.turn_time, now, seed, twin_seed)
-    if room.game is some(game) and twin.game is some(twin_game) {
-      prove game.agrees_with(twin_game)  // Without this, the proof takes the longer search.
-      announcing(was, twin_was, room, twin, viewer, game, twin_game, :round_began)
-    }
+    starting(was, twin_was, room, twin, viewer, now, seed, twin_seed)
   }
 
   refusal == twin_refusal
@@ -234,11 +213,14 @@ pub fn asking_keeps_secrets(
     }
   }
 
-  prove if request is :use_style(_) { room.gives_nothing_away(twin, viewer) }
+  prove if request is :use_style(_) { room.gives_nothing_away(twin, viewer) } by {
+    if request is :use_style(style) { restyling(was, twin_was, room, twin, viewer, name, style) }
+  }
+
   refusal == twin_refusal
 }
 
-// These four carry the rule over each way that a table has of telling its members something.
+// These carry the rule over each way that a table has of telling its members something.
 proof fn telling(
   was: Room,
   twin_was: Room,
@@ -252,6 +234,45 @@ proof fn telling(
   require room.has_told(was, name, line), twin.has_told(twin_was, name, line)
 
   claim room.agrees_with(twin) and room.tells_same(twin, viewer)
+}
+
+proof fn restyling(
+  was: Room,
+  twin_was: Room,
+  room: Room,
+  twin: Room,
+  viewer: Str,
+  name: Str,
+  style: Style,
+) {
+  require was.agrees_with(twin_was), was.tells_same(twin_was, viewer)
+  require room.has_restyled(was, name, style), twin.has_restyled(twin_was, name, style)
+
+  claim room.agrees_with(twin) and room.tells_same(twin, viewer)
+}
+
+proof fn starting(
+  was: Room,
+  twin_was: Room,
+  room: Room,
+  twin: Room,
+  viewer: Str,
+  now: MonotonicTime,
+  seed: u64,
+  twin_seed: u64,
+) {
+  require was.agrees_with(twin_was), was.tells_same(twin_was, viewer)
+  require room.has_started(was, now, seed), twin.has_started(twin_was, now, twin_seed)
+
+  claim room.gives_nothing_away(twin, viewer)
+
+  // Any two deals agree, and the rest is as for any other event.
+  prove was.members.map(member => member.name) == twin_was.members.map(member => member.name)
+
+  deal_keeps_secrets(was.members.map(member => member.name), was.turn_time, now, seed, twin_seed)
+  if was.deal(now, seed) is some(game) and twin_was.deal(now, twin_seed) is some(twin_game) {
+    announcing(was, twin_was, room, twin, viewer, game, twin_game, :round_began)
+  }
 }
 
 proof fn announcing(
@@ -269,14 +290,20 @@ proof fn announcing(
 
   claim room.gives_nothing_away(twin, viewer)
 
-  same_stage(game, twin_game)
+  same_stayers(was, twin_was, viewer, game, twin_game)
+  prove room.members.size == twin.members.size
+  prove every position, member in room.members {
+    member.name == twin.members[position].name
+      and member.presence == twin.members[position].presence
+  }
+
   prove room.agrees_with(twin)
-  prove every position, member in was.members {
+  prove every position, member in was.stayers(game) {
     if member.name == viewer and shows_same(game, twin_game, game.seat_of(viewer)) {
       room.members[position] == twin.members[position]
     }
   } by {
-    prove member == twin_was.members[position]
+    prove member == twin_was.stayers(twin_game)[position]
     prove twin_game.seat_of(viewer) == game.seat_of(viewer)
   }
 }
@@ -298,14 +325,20 @@ proof fn departing(
 
   claim room.gives_nothing_away(twin, viewer)
 
-  same_stage(game, twin_game)
+  same_stayers(was, twin_was, viewer, game, twin_game)
+  prove room.members.size == twin.members.size
+  prove every position, member in room.members {
+    member.name == twin.members[position].name
+      and member.presence == twin.members[position].presence
+  }
+
   prove room.agrees_with(twin)
-  prove every position, member in was.members {
+  prove every position, member in was.stayers(game) {
     if member.name == viewer and shows_same(game, twin_game, game.seat_of(viewer)) {
       room.members[position] == twin.members[position]
     }
   } by {
-    prove member == twin_was.members[position]
+    prove member == twin_was.stayers(twin_game)[position]
     prove twin_game.seat_of(viewer) == game.seat_of(viewer)
   }
 }
@@ -339,4 +372,74 @@ proof fn looking(
   } by {
     prove member == twin_was.members[position]
   }
+}
+
+proof fn seeing_off(
+  was: Room,
+  twin_was: Room,
+  room: Room,
+  twin: Room,
+  viewer: Str,
+  name: Str,
+  now: MonotonicTime,
+) {
+  require was.agrees_with(twin_was), was.tells_same(twin_was, viewer)
+  require room.has_seen_off(was, name, now), twin.has_seen_off(twin_was, name, now)
+
+  claim room.gives_nothing_away(twin, viewer)
+
+  rest = was.without(name)
+  twin_rest = twin_was.without(name)
+  same_without(was.members, twin_was.members, name)
+  prove rest.agrees_with(twin_rest)
+  prove rest.tells_same(twin_rest, viewer)
+  if was.game is some(game) and twin_was.game is some(twin_game) {
+    seat = game.seat_of(name)
+    prove twin_game.seat_of(name) == seat
+    leave_keeps_secrets(game, twin_game, seat, now)
+    same_stage(game, twin_game)
+    if after_leave(game, seat, now) returns next
+        and after_leave(twin_game, seat, now) returns twin_next {
+      departing(rest, twin_rest, room, twin, viewer, next, twin_next, name, game.round.is_over())
+    }
+  }
+}
+
+spec fn agree(members: [Member], others: [Member]) -> Bool {
+  members.size == others.size and every at, member in members {
+    member.name == others[at].name and member.presence == others[at].presence
+  }
+}
+
+proof fn same_without(members: [Member], others: [Member], name: Str) {
+  require agree(members, others)
+  claim agree(
+    members.filter(member => member.name != name),
+    others.filter(member => member.name != name),
+  )
+
+  if members.size > 0 {
+    last = members.size - 1
+    same_without(members[..last], others[..last], name)
+    prove members == members[..last] + [members[last]]
+    prove others == others[..last] + [others[last]]
+  }
+}
+
+proof fn same_stayers(was: Room, twin_was: Room, viewer: Str, game: Game, twin_game: Game) {
+  require was.agrees_with(twin_was), was.tells_same(twin_was, viewer), game.agrees_with(twin_game)
+
+  claim game.stage() == twin_game.stage() and absent(was.members) == absent(twin_was.members)
+  claim agree(was.stayers(game), twin_was.stayers(twin_game))
+  claim every position, member in was.stayers(game) {
+    if member.name == viewer { member == twin_was.stayers(twin_game)[position] }
+  }
+
+  same_stage(game, twin_game)
+  in_step(was.members, twin_was.members)
+}
+
+proof fn same_leaver(room: Room, twin: Room, now: MonotonicTime) {
+  require room.agrees_with(twin)
+  claim room.next_to_leave(now) == twin.next_to_leave(now)
 }

@@ -1,19 +1,32 @@
 // The terms that a table's claims use, to say who is told what. Only proofs call this code.
 part of room
 
+spec fn Member.is_same_but_for_outbox(self, was: Member) -> Bool {
+  @name == was.name and @key == was.key and @presence == was.presence and @style == was.style
+}
+
 // Whether this is the member `was`, told this line and nothing else.
 spec fn Member.was_told(self, was: Member, line: Str) -> Bool {
   is_too_much = was.outbox.text.size + line.size > max_outbox_size
-  @name == was.name
-    and @key == was.key
-    and @presence == was.presence
-    and @style == was.style
+  @is_same_but_for_outbox(was)
     and if was.outbox.is_last {
       @outbox == was.outbox
     } else if is_too_much {
       @outbox.is_last and @outbox.text == was.outbox.text + too_far_behind
     } else {
       not @outbox.is_last and @outbox.text == was.outbox.text + line + "\n"
+    }
+}
+
+// The same, for two lines.
+spec fn Member.was_told_both(self, was: Member, first: Str, second: Str) -> Bool {
+  size = was.outbox.text.size + first.size
+  if was.outbox.is_last or size > max_outbox_size { return @was_told(was, first) }
+  @is_same_but_for_outbox(was)
+    and if size + 1 + second.size > max_outbox_size {
+      @outbox.is_last and @outbox.text == was.outbox.text + first + "\n" + too_far_behind
+    } else {
+      not @outbox.is_last and @outbox.text == was.outbox.text + first + "\n" + second + "\n"
     }
 }
 
@@ -40,6 +53,26 @@ spec fn Room.has_told(self, was: Room, name: Str, line: Str) -> Bool {
     }
 }
 
+spec fn Room.has_told_everyone(self, was: Room, line: Str) -> Bool {
+  @turn_time == was.turn_time
+    and identical(@game, was.game)
+    and @members.size == was.members.size
+    and every position, member in was.members { @members[position].was_told(member, line) }
+}
+
+spec fn Room.has_restyled(self, was: Room, name: Str, style: Style) -> Bool {
+  @turn_time == was.turn_time
+    and @is_same_but_for(name, was)
+    and every position, member in was.members {
+      if member.name == name {
+        @members[position].was_told(
+          Member { ..member, style },
+          if style is :ansi { "Color is on." } else { "Color is off." },
+        )
+      }
+    }
+}
+
 // The board is that of the seat with this name, wherever the member is in the list by now.
 spec fn Room.has_shown_board(self, was: Room, game: Game, name: Str) -> Bool {
   any member in was.members {
@@ -50,20 +83,75 @@ spec fn Room.has_shown_board(self, was: Room, game: Game, name: Str) -> Bool {
   }
 }
 
-spec fn Room.without(self, name: Str) -> Room {
+fn Room.without(self, name: Str) -> Room {
   Room { ..self, members: @members.filter(member => member.name != name) }
+}
+
+spec fn present(members: [Member]) -> [Member] { members.filter(member => not member.is_away()) }
+
+spec fn absent(members: [Member]) -> [Name] {
+  members.filter(member => member.is_away()).map(member => member.name)
+}
+
+// If two lists have the same players away, those who are present still pair up.
+proof fn in_step(members: [Member], others: [Member]) {
+  require members.size == others.size
+  require every at, member in members {
+    member.name == others[at].name and member.is_away() == others[at].is_away()
+  }
+
+  claim absent(members) == absent(others)
+  claim present(members).size == present(others).size
+  claim every position, member in present(members) {
+    any at in 0..members.size {
+      member == members[at] and present(others)[position] == others[at]
+    }
+  }
+
+  if members.size > 0 {
+    last = members.size - 1
+    in_step(members[..last], others[..last])
+    prove members == members[..last] + [members[last]]
+    prove others == others[..last] + [others[last]]
+  }
+}
+
+// The members who keep their seats when the table's game comes to this.
+spec fn Room.stayers(self, game: Game) -> [Member] {
+  if game.stage() is :over { present(@members) } else { @members }
 }
 
 // Whether the table has gone on from `was` to this game, or has none if that's over.
 spec fn Room.has_moved_on(self, was: Room, game: Game) -> Bool {
   @turn_time == was.turn_time
-    and @members.size == was.members.size
+    and @members.size == was.stayers(game).size
     and if game.stage() is :over { @game is none } else { identical(@game, game) }
+}
+
+// Whether those who are away have left, and the rest have been told, if this game is over.
+spec fn Room.has_cleared(self, was: Room, game: Game) -> Bool {
+  @has_moved_on(was, game) and every position, member in was.stayers(game) {
+    if game.stage() is :over and not absent(was.members).is_empty() {
+      wording.have_left(absent(was.members)) returns _
+        and @members[position].was_told(member, wording.have_left(absent(was.members)))
+    } else {
+      @members[position] == member
+    }
+  }
+}
+
+// Whether this is the member `was`, told this news of a game, and then who has left at its end.
+spec fn Member.has_heard(self, was: Member, news: Str, game: Game, gone: [Name]) -> Bool {
+  if game.stage() is :over and not gone.is_empty() {
+    wording.have_left(gone) returns _ and @was_told_both(was, news, wording.have_left(gone))
+  } else {
+    @was_told(was, news)
+  }
 }
 
 // Whether each member has been told of this event, as it looks from the seat with their name.
 spec fn Room.has_announced(self, was: Room, game: Game, event: Event) -> Bool {
-  @has_moved_on(was, game) and every position, member in was.members {
+  @has_moved_on(was, game) and every position, member in was.stayers(game) {
     game.seat_of(member.name) returns _
       and wording.announcement(
         game,
@@ -72,9 +160,11 @@ spec fn Room.has_announced(self, was: Room, game: Game, event: Event) -> Bool {
         member.style,
         member.key,
       ) returns _
-      and @members[position].was_told(
+      and @members[position].has_heard(
         member,
         wording.announcement(game, event, game.seat_of(member.name), member.style, member.key),
+        game,
+        absent(was.members),
       )
   }
 }
@@ -86,7 +176,7 @@ spec fn Room.has_announced_departure(
   name: Str,
   was_unveiled: Bool,
 ) -> Bool {
-  @has_moved_on(was, game) and every position, member in was.members {
+  @has_moved_on(was, game) and every position, member in was.stayers(game) {
     game.seat_of(member.name) returns _
       and wording.departure(
         game,
@@ -95,10 +185,71 @@ spec fn Room.has_announced_departure(
         game.seat_of(member.name),
         member.style,
       ) returns _
-      and @members[position].was_told(
+      and @members[position].has_heard(
         member,
         wording.departure(game, name, was_unveiled, game.seat_of(member.name), member.style),
+        game,
+        absent(was.members),
       )
+  }
+}
+
+// Whether the table has been dealt the game that this seed gives, and everyone has been shown it.
+spec fn Room.has_started(self, was: Room, now: MonotonicTime, seed: u64) -> Bool {
+  was.deal(now, seed) returns _
+    and was.deal(now, seed) is some(game)
+    and @has_announced(was, game, :round_began)
+}
+
+fn Room.deal(self, now: MonotonicTime, seed: u64) -> Game? {
+  if @members.size < min_players { return none }
+  Game(@members.map(member => member.name), @turn_time, now, seed)
+}
+
+// Whether the named player has left the table and its game since `was`, and the rest have been
+// told.
+spec fn Room.has_seen_off(self, was: Room, name: Str, now: MonotonicTime) -> Bool {
+  rest = was.without(name)
+  if was.game is some(game) {
+    game.seat_of(name) returns _
+      and after_leave(game, game.seat_of(name), now) returns _
+      and @has_announced_departure(
+        rest,
+        after_leave(game, game.seat_of(name), now),
+        name,
+        game.round.is_over(),
+      )
+  } else {
+    wording.has_left(name) returns _ and @has_told_everyone(rest, wording.has_left(name))
+  }
+}
+
+// Whether this member's time to come back has run out, and did so before the game's deadline.
+spec fn Room.is_out_of_time(self, member: Member, now: MonotonicTime) -> Bool {
+  member.presence is :away(until)
+    and until <= now
+    and @game is some(game)
+    and not game.is_due(until)
+}
+
+// Whether this member is out of time, and nobody's ran out sooner. A tie goes by the order of
+// seats.
+spec fn Room.is_next_to_leave(self, position: Size, now: MonotonicTime) -> Bool {
+  position < @members.size
+    and @is_out_of_time(@members[position], now)
+    and @members[position].presence is :away(until)
+    and every at, other in @members {
+      if other.presence is :away(others) {
+        if at < position { until < others } else { until <= others }
+      }
+    }
+}
+
+// Whether the game's clock has been checked since `was`, and everyone told what came of it.
+spec fn Room.has_ticked_game(self, was: Room, now: MonotonicTime) -> Bool {
+  game = was.game else return identical(self, was)
+  if after_tick(game, now) returns (next, happened) {
+    if happened is some(event) { @has_announced(was, next, event) } else { identical(self, was) }
   }
 }
 
