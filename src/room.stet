@@ -56,6 +56,15 @@ pub type Room { turn_time: Duration, members: List<Member> = [], game: Game? = n
       or (@game is none and @names() == present(old @members).map(member => member.name))
   }
 
+  // A seat keeps its key, and only rejoining gives it to another connection.
+  claim every method except [join, hold_seat, rejoin, refusal_to_join, refusal_to_rejoin] {
+    every member in @members {
+      any was in old @members {
+        member.name == was.name and member.key == was.key and member.presence == was.presence
+      }
+    }
+  }
+
   // A seat is only held during a game.
   claim if @game is none {
     every member in @members { not member.is_away() }
@@ -95,6 +104,14 @@ pub fn Room.held_seats(self) -> Int { @members.count(member => member.is_away())
 
 // The name of the player whose seat this connection has, if it still has one.
 pub fn Room.player_on(self, connection: ConnectionId) -> Name? {
+  claim if result is some(name) {
+    any member in @members {
+      member.name == name and member.presence == :connected(connection)
+    }
+  } else {
+    every member in @members { member.presence != :connected(connection) }
+  }
+
   @members.first_where(member => member.presence == :connected(connection))?.name
 }
 
@@ -123,6 +140,7 @@ pub fn Room.join(edit self, name: Name, key: Key, connection: ConnectionId) fail
 // as it would a silent player.
 pub fn Room.hold_seat(edit self, name: Str, until: MonotonicTime) {
   require @has_game()
+  claim identical(@game, old @game) and @has_held_seat(old self, name, until)
 
   position = @position_of(name)
   @members[position].presence = :away(until)
@@ -133,6 +151,17 @@ pub fn Room.hold_seat(edit self, name: Str, until: MonotonicTime) {
 // Gives a key's seat to a new connection. What the old one had yet to be sent is dropped.
 pub fn Room.rejoin(edit self, key: Str, connection: ConnectionId, now: MonotonicTime)
     fails Refusal {
+  claim identical(@game, old @game)
+  claim if fails { identical(self, old self) }
+
+  // A key gives just its own seat, and always does while that's held.
+  claim if (old self).keys().find(key) is some(position) {
+    succeeds == not ((old @members)[position].presence is :away(until) and until <= now)
+      and if succeeds { @has_given_back(old self, position, connection) }
+  } else {
+    fails
+  }
+
   position = @members.find_where(member => member.key == key) else fail Refusal.no_seat_held
   if @members[position].is_overdue(now) { fail Refusal.no_seat_held }
   name = @members[position].name
@@ -242,6 +271,9 @@ fn Room.play(edit self, name: Str, move: Move, now: MonotonicTime) {
 pub fn Room.is_due(self, now: MonotonicTime) -> Bool {
   // The hall only ticks a table that's due, so this mustn't overlook one.
   claim if @game is some(game) and after_tick(game, now) returns (_, some(_)) { result }
+
+  // It ticks until the table isn't due, so there has to be something for each tick to do.
+  claim result == (@next_to_leave(now) is not none or (@game is some(game) and game.is_due(now)))
 
   (@game?.is_due(now) else false) or @members.any(member => member.is_overdue(now))
 }

@@ -49,6 +49,16 @@ fn Room.refusal_to_join(edit self, name: Name, key: Key, connection: ConnectionI
   none
 }
 
+fn Room.refusal_to_rejoin(
+  edit self,
+  key: Str,
+  connection: ConnectionId,
+  now: MonotonicTime,
+) -> Refusal? {
+  @rejoin(key, connection, now) catch refusal { return refusal }
+  none
+}
+
 fn Room.refusal_to_handle(
   edit self,
   name: Str,
@@ -115,6 +125,48 @@ pub fn leaving_keeps_secrets(
   room.leave(name, now)
   twin.leave(name, now)
   proof seeing_off(was, twin_was, room, twin, viewer, name, now)
+}
+
+pub fn holding_keeps_secrets(
+  edit room: Room,
+  edit twin: Room,
+  viewer: Str,
+  name: Name,
+  until: MonotonicTime,
+) fails nothing {
+  proved require room.agrees_with(twin), room.tells_same(twin, viewer), room.has_game()
+  claim room.agrees_with(twin) and room.tells_same(twin, viewer)
+
+  room.hold_seat(name, until)
+  twin.hold_seat(name, until)
+}
+
+// The two keys are those of the same seat, or of none.
+pub fn rejoining_keeps_secrets(
+  edit room: Room,
+  edit twin: Room,
+  viewer: Str,
+  key: Key,
+  twin_key: Key,
+  connection: ConnectionId,
+  now: MonotonicTime,
+) -> Bool fails nothing {
+  proved require room.agrees_with(twin), room.tells_same(twin, viewer)
+  proved require room.keys().find(key) == twin.keys().find(twin_key)
+  claim result and room.gives_nothing_away(twin, viewer)
+
+  spec was = room
+  spec twin_was = twin
+  refusal = room.refusal_to_rejoin(key, connection, now)
+  twin_refusal = twin.refusal_to_rejoin(twin_key, connection, now)
+  prove refusal == twin_refusal
+  prove if refusal is none { room.gives_nothing_away(twin, viewer) } by {
+    if was.keys().find(key) is some(position) {
+      giving_back(was, twin_was, room, twin, viewer, position, connection)
+    }
+  }
+
+  refusal == twin_refusal
 }
 
 pub fn moving_keeps_secrets(
@@ -371,6 +423,37 @@ proof fn looking(
     }
   } by {
     prove member == twin_was.members[position]
+  }
+}
+
+proof fn giving_back(
+  was: Room,
+  twin_was: Room,
+  room: Room,
+  twin: Room,
+  viewer: Str,
+  position: Size,
+  connection: ConnectionId,
+) {
+  require was.agrees_with(twin_was), was.tells_same(twin_was, viewer)
+  require identical(room.game, was.game),
+    identical(twin.game, twin_was.game),
+    room.turn_time == twin.turn_time
+  require room.has_given_back(was, position, connection),
+    twin.has_given_back(twin_was, position, connection)
+
+  claim room.gives_nothing_away(twin, viewer)
+
+  prove room.agrees_with(twin)
+
+  back = was.members[position]
+  prove if back.name != viewer { room.tells_same(twin, viewer) }
+  if back.name == viewer and was.game is some(game) and twin_was.game is some(twin_game) {
+    seat = game.seat_of(viewer)
+    prove twin_game.seat_of(viewer) == seat
+    prove back == twin_was.members[position]
+    catching_up_keeps_secrets(game, twin_game, seat, back.style)
+    prove if shows_same(game, twin_game, seat) { room.members[position] == twin.members[position] }
   }
 }
 

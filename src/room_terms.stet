@@ -206,6 +206,41 @@ fn Room.deal(self, now: MonotonicTime, seed: u64) -> Game? {
   Game(@members.map(member => member.name), @turn_time, now, seed)
 }
 
+// Whether the named player is away since `was`, with nothing to be sent, and the rest have been
+// told.
+spec fn Room.has_held_seat(self, was: Room, name: Str, until: MonotonicTime) -> Bool {
+  @members.size == was.members.size
+    and wording.is_away(name) returns _
+    and every position, member in was.members {
+      if member.name == name {
+        @members[position]
+          == Member { ..member, presence: :away(until), outbox: Outbox { is_last: true } }
+      } else {
+        @members[position].was_told(member, wording.is_away(name))
+      }
+    }
+}
+
+// Whether this connection now has that seat, and is to be sent its greeting and nothing older. The
+// rest have been told only if its player was away.
+spec fn Room.has_given_back(self, was: Room, position: Size, connection: ConnectionId) -> Bool {
+  back = was.members.get(position) else return false
+  @members.size == was.members.size
+    and wording.welcome_back(was.game, back.name, back.style) returns _
+    and @members[position].was_told(
+      Member { ..back, presence: :connected(connection), outbox: Outbox {} },
+      wording.welcome_back(was.game, back.name, back.style),
+    )
+    and every at, member in was.members {
+      if at != position and back.is_away() {
+        wording.is_back(back.name) returns _
+          and @members[at].was_told(member, wording.is_back(back.name))
+      } else if at != position {
+        @members[at] == member
+      }
+    }
+}
+
 // Whether the named player has left the table and its game since `was`, and the rest have been
 // told.
 spec fn Room.has_seen_off(self, was: Room, name: Str, now: MonotonicTime) -> Bool {

@@ -22,6 +22,16 @@ pub proof fn wording_keeps_secrets(
   }
 }
 
+proof fn catching_up_keeps_secrets(game: Game, twin: Game, seat: Seat, style: Style) {
+  require game.agrees_with(twin), seat < game.contestants.size
+
+  claim if shows_same(game, twin, seat) {
+    wording.catching_up(game, seat, style) == wording.catching_up(twin, seat, style)
+  }
+
+  same_stage(game, twin)
+}
+
 // The end of a round shows its answer and its lenses, but no guess, and nothing of a later round.
 pub proof fn unveiling_keeps_secrets(game: Game, twin: Game, solution: Solution, style: Style) {
   require game.agrees_with(twin)

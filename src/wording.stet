@@ -52,12 +52,18 @@ pub fn look(game: Game, seat: Seat, style: Style) -> Text {
 
 // All that a player is told on taking their seat back.
 pub fn welcome_back(game: Game?, name: Str, style: Style) -> Text {
+  claim if game is some(game_on) {
+    result == "Welcome back, {name}. {catching_up(game_on, game_on.seat_of(name), style)}"
+  }
+
   greeting = "Welcome back, {name}."
   game_on = game else return greeting
   "{greeting} {catching_up(game_on, game_on.seat_of(name), style)}"
 }
 
-fn catching_up(game: Game, seat: Seat, style: Style) -> Text {
+pub fn catching_up(game: Game, seat: Seat, style: Style) -> Text {
+  claim result.starts_with("{round_and_totals(game)}\n{look(game, seat, style)}")
+
   text = "{round_and_totals(game)}\n{look(game, seat, style)}"
   is_at_risk = game.round.is_warned(seat) and game.round.standing(seat) is :guessing
   if is_at_risk { "{text}\n{warning}" } else { text }
