@@ -1,7 +1,7 @@
-// Proves that while a round is on, a player's outbox doesn't depend on a secret. Each public
-// function here does one thing at a table and at its twin, which may have other lenses, guesses,
-// marks, answers and keys. A result says that both tables gave the same refusal, or none. Add a
-// function for any new way to change a table. Nothing calls this code.
+// Proves that a player's outbox never depends on a rival's key, nor on any other secret while a
+// round is on. Each public function here does one thing at a table and at its twin, which may have
+// other lenses, guesses, marks, answers and keys. A result says that both tables gave the same
+// refusal, or none. Add a function for any new way to change a table. Nothing calls this code.
 part of room
 
 // Whether two tables are the same in all that's public.
@@ -42,6 +42,14 @@ spec fn Room.gives_nothing_away(self, twin: Room, viewer: Str) -> Bool {
         }
       }
     }
+}
+
+// Whether two tables that had the very same game still do, and tell this player the same. They may
+// differ in every key but this player's, and this holds with no game on and past a round's end.
+spec fn Room.gives_no_key_away(self, twin: Room, was: Room, twin_was: Room, viewer: Str) -> Bool {
+  if identical(was.game, twin_was.game) {
+    identical(@game, twin.game) and @tells_same(twin, viewer)
+  }
 }
 
 fn Room.refusal_to_join(edit self, name: Name, key: Key, connection: ConnectionId) -> Refusal? {
@@ -91,12 +99,13 @@ pub fn ticking_keeps_secrets(edit room: Room, edit twin: Room, viewer: Str, now:
     fails nothing {
   proved require room.agrees_with(twin), room.tells_same(twin, viewer)
   claim room.gives_nothing_away(twin, viewer)
+  claim room.gives_no_key_away(twin, old room, old twin, viewer)
 
   spec was = room
   spec twin_was = twin
   room.tick(now)
   twin.tick(now)
-  prove room.gives_nothing_away(twin, viewer) by {
+  proof {
     same_leaver(was, twin_was, now)
     if was.next_to_leave(now) is some(name) {
       seeing_off(was, twin_was, room, twin, viewer, name, now)
@@ -119,6 +128,7 @@ pub fn leaving_keeps_secrets(
 ) fails nothing {
   proved require room.agrees_with(twin), room.tells_same(twin, viewer)
   claim room.gives_nothing_away(twin, viewer)
+  claim room.gives_no_key_away(twin, old room, old twin, viewer)
 
   spec was = room
   spec twin_was = twin
@@ -154,14 +164,15 @@ pub fn rejoining_keeps_secrets(
   proved require room.agrees_with(twin), room.tells_same(twin, viewer)
   proved require room.keys().find(key) == twin.keys().find(twin_key)
   claim result and room.gives_nothing_away(twin, viewer)
+  claim room.gives_no_key_away(twin, old room, old twin, viewer)
 
   spec was = room
   spec twin_was = twin
   refusal = room.refusal_to_rejoin(key, connection, now)
   twin_refusal = twin.refusal_to_rejoin(twin_key, connection, now)
   prove refusal == twin_refusal
-  prove if refusal is none { room.gives_nothing_away(twin, viewer) } by {
-    if was.keys().find(key) is some(position) {
+  proof {
+    if refusal is none and was.keys().find(key) is some(position) {
       giving_back(was, twin_was, room, twin, viewer, position, connection)
     }
   }
@@ -188,12 +199,13 @@ pub fn moving_keeps_secrets(
   }
 
   claim result and room.gives_nothing_away(twin, viewer)
+  claim if move == twin_move { room.gives_no_key_away(twin, old room, old twin, viewer) }
 
   spec was = room
   spec twin_was = twin
   refusal = room.refusal_to_handle(name, :play(move), now, seed)
   twin_refusal = twin.refusal_to_handle(name, :play(twin_move), now, twin_seed)
-  prove room.gives_nothing_away(twin, viewer) by {
+  proof {
     if was.game is some(game)
         and twin_was.game is some(twin_game)
         and game.seat_of(name) returns seat {
@@ -227,13 +239,16 @@ pub fn starting_keeps_secrets(
 ) -> Bool fails nothing {
   proved require room.agrees_with(twin), room.tells_same(twin, viewer)
   claim result and room.gives_nothing_away(twin, viewer)
+  claim if seed == twin_seed { room.gives_no_key_away(twin, old room, old twin, viewer) }
 
   spec was = room
   spec twin_was = twin
   refusal = room.refusal_to_handle(name, :start, now, seed)
   twin_refusal = twin.refusal_to_handle(name, :start, now, twin_seed)
-  prove if refusal is none { room.gives_nothing_away(twin, viewer) } by {
-    starting(was, twin_was, room, twin, viewer, now, seed, twin_seed)
+  proof {
+    if refusal is none {
+      starting(was, twin_was, room, twin, viewer, now, seed, twin_seed)
+    }
   }
 
   refusal == twin_refusal
@@ -253,19 +268,18 @@ pub fn asking_keeps_secrets(
   proved require room.agrees_with(twin), room.tells_same(twin, viewer)
   proved require request is not :play(_) | :start
   claim result and room.gives_nothing_away(twin, viewer)
+  claim room.gives_no_key_away(twin, old room, old twin, viewer)
 
   spec was = room
   spec twin_was = twin
   refusal = room.refusal_to_handle(name, request, now, seed)
   twin_refusal = twin.refusal_to_handle(name, request, now, twin_seed)
   prove refusal == twin_refusal
-  prove if refusal is none and request is :look { room.gives_nothing_away(twin, viewer) } by {
-    if was.game is some(game) and twin_was.game is some(twin_game) {
+  proof {
+    if request is :look and was.game is some(game) and twin_was.game is some(twin_game) {
       looking(was, twin_was, room, twin, viewer, name, game, twin_game)
     }
-  }
 
-  prove if request is :use_style(_) { room.gives_nothing_away(twin, viewer) } by {
     if request is :use_style(style) { restyling(was, twin_was, room, twin, viewer, name, style) }
   }
 
@@ -317,6 +331,9 @@ proof fn starting(
   require room.has_started(was, now, seed), twin.has_started(twin_was, now, twin_seed)
 
   claim room.gives_nothing_away(twin, viewer)
+  claim if seed == twin_seed {
+    identical(room.game, twin.game) and room.tells_same(twin, viewer)
+  }
 
   // Any two deals agree, and the rest is as for any other event.
   prove was.members.map(member => member.name) == twin_was.members.map(member => member.name)
@@ -341,6 +358,9 @@ proof fn announcing(
   require room.has_announced(was, game, event), twin.has_announced(twin_was, twin_game, event)
 
   claim room.gives_nothing_away(twin, viewer)
+  claim if identical(game, twin_game) {
+    identical(room.game, twin.game) and room.tells_same(twin, viewer)
+  }
 
   same_stayers(was, twin_was, viewer, game, twin_game)
   prove room.members.size == twin.members.size
@@ -351,12 +371,21 @@ proof fn announcing(
 
   prove room.agrees_with(twin)
   prove every position, member in was.stayers(game) {
-    if member.name == viewer and shows_same(game, twin_game, game.seat_of(viewer)) {
+    if member.name == viewer
+        and (identical(game, twin_game) or shows_same(game, twin_game, game.seat_of(viewer))) {
       room.members[position] == twin.members[position]
     }
   } by {
     prove member == twin_was.stayers(twin_game)[position]
     prove twin_game.seat_of(viewer) == game.seat_of(viewer)
+    announcement_keeps_secrets(
+      game,
+      twin_game,
+      event,
+      game.seat_of(viewer),
+      member.style,
+      member.key,
+    )
   }
 }
 
@@ -376,6 +405,9 @@ proof fn departing(
     twin.has_announced_departure(twin_was, twin_game, name, was_unveiled)
 
   claim room.gives_nothing_away(twin, viewer)
+  claim if identical(game, twin_game) {
+    identical(room.game, twin.game) and room.tells_same(twin, viewer)
+  }
 
   same_stayers(was, twin_was, viewer, game, twin_game)
   prove room.members.size == twin.members.size
@@ -386,7 +418,8 @@ proof fn departing(
 
   prove room.agrees_with(twin)
   prove every position, member in was.stayers(game) {
-    if member.name == viewer and shows_same(game, twin_game, game.seat_of(viewer)) {
+    if member.name == viewer
+        and (identical(game, twin_game) or shows_same(game, twin_game, game.seat_of(viewer))) {
       room.members[position] == twin.members[position]
     }
   } by {
@@ -410,6 +443,7 @@ proof fn looking(
   require room.has_shown_board(was, game, name), twin.has_shown_board(twin_was, twin_game, name)
 
   claim room.gives_nothing_away(twin, viewer)
+  claim room.gives_no_key_away(twin, was, twin_was, viewer)
 
   same_stage(game, twin_game)
   prove twin_game.seat_of(name) == game.seat_of(name)
@@ -418,7 +452,7 @@ proof fn looking(
   prove every position, member in was.members {
     if member.name == viewer
         and name == viewer
-        and shows_same(game, twin_game, game.seat_of(viewer)) {
+        and (identical(game, twin_game) or shows_same(game, twin_game, game.seat_of(viewer))) {
       room.members[position] == twin.members[position]
     }
   } by {
@@ -443,6 +477,7 @@ proof fn giving_back(
     twin.has_given_back(twin_was, position, connection)
 
   claim room.gives_nothing_away(twin, viewer)
+  claim room.gives_no_key_away(twin, was, twin_was, viewer)
 
   prove room.agrees_with(twin)
 
@@ -470,6 +505,7 @@ proof fn seeing_off(
   require room.has_seen_off(was, name, now), twin.has_seen_off(twin_was, name, now)
 
   claim room.gives_nothing_away(twin, viewer)
+  claim room.gives_no_key_away(twin, was, twin_was, viewer)
 
   rest = was.without(name)
   twin_rest = twin_was.without(name)

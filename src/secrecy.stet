@@ -22,6 +22,25 @@ pub proof fn wording_keeps_secrets(
   }
 }
 
+proof fn announcement_keeps_secrets(
+  game: Game,
+  twin: Game,
+  event: Event,
+  seat: Seat,
+  style: Style,
+  key: Key,
+) {
+  require game.agrees_with(twin), seat < game.contestants.size
+
+  claim if shows_same(game, twin, seat) {
+    wording.announcement(game, event, seat, style, key)
+      == wording.announcement(twin, event, seat, style, key)
+  }
+
+  same_stage(game, twin)
+  wording_keeps_secrets(game, twin, seat, event, style, key)
+}
+
 proof fn catching_up_keeps_secrets(game: Game, twin: Game, seat: Seat, style: Style) {
   require game.agrees_with(twin), seat < game.contestants.size
 
