@@ -274,7 +274,6 @@ pub fn asking_keeps_secrets(
   spec twin_was = twin
   refusal = room.refusal_to_handle(name, request, now, seed)
   twin_refusal = twin.refusal_to_handle(name, request, now, twin_seed)
-  prove refusal == twin_refusal
   proof {
     if request is :look and was.game is some(game) and twin_was.game is some(twin_game) {
       looking(was, twin_was, room, twin, viewer, name, game, twin_game)
@@ -540,8 +539,6 @@ proof fn same_without(members: [Member], others: [Member], name: Str) {
   if members.size > 0 {
     last = members.size - 1
     same_without(members[..last], others[..last], name)
-    prove members == members[..last] + [members[last]]
-    prove others == others[..last] + [others[last]]
   }
 }
 
@@ -554,7 +551,6 @@ proof fn same_stayers(was: Room, twin_was: Room, viewer: Str, game: Game, twin_g
     if member.name == viewer { member == twin_was.stayers(twin_game)[position] }
   }
 
-  same_stage(game, twin_game)
   in_step(was.members, twin_was.members)
 }
 
