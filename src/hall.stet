@@ -32,8 +32,8 @@ pub fn new(turn_time: Duration, rejoin_time: Duration) -> SharedState<Hall> {
   shared_state.new(Hall { turn_time, rejoin_time }, Hall.visit_tables)
 }
 
-// Any change in which players may come or go is made through this, so that a key lasts just as long
-// as its seat, a table lasts as long as its players, and the count of held seats stays true.
+// Any change in which a player may drop, come back or leave is made through this, so that a key
+// ends with its seat, a table ends with its players, and the count of held seats stays true.
 fn Hall.change_room<E>(edit self, edit tx: Tx, table: Str, change: fn(edit Room) fails E) fails E {
   edit room = @rooms.at_to_edit(table)
   keys = room.keys()
