@@ -1,7 +1,7 @@
 # Notes
 
 ## Open questions about the spec
-None.
+- **Should `history` name a rival's guesses while the round is on?** Its ticket gives every guess with the picture's name, and wants people to see which pictures have been tried. But that breaks rule 4, which the ticket doesn't mention: once one player had named the picture, the rest could read the answer and score. So rule 4 is kept, and a rival's guesses are named only when the round is over. All seven of the ticket's cases hold. To share wrong guesses sooner, rule 4 would have to change.
 
 ## Rules that must always hold
 1. I see a mark exactly when some of its color passes through every pane above it and my lens.
@@ -15,6 +15,8 @@ None.
 9. Nobody else is ever told my key. Nobody sees or plays from my seat without it, and only one connection has my seat at a time.
 10. Dropping and coming back in time, however often, leaves the game just as if I had sat silent. It never gives me a guess, a new lens, points or time, and never clears my warning.
 11. A rival who's away costs me no more time than a silent one.
+12. `history` has each of the round's moves once, in the order that they were made, including any made while I was away.
+13. Asking for `history` costs me nothing and gains me no time. It doesn't clear my warning, and nobody else hears of it.
 
 ## Other rules
 - No mark covers another. A square holds one mark at most, and the noise fills the squares that the picture leaves free.
@@ -37,7 +39,7 @@ None.
 - A player who has named the picture, folded, used three guesses or been put out for silence takes no more turns in that round. The round ends when that's true of everyone.
 - A guess is one word. Some pictures have other names too, such as `boat`. A word that names no picture, or a guess that the player has already made, is free.
 - There's no break before a new game, so a guess that arrives after someone has typed `start` counts against the new picture.
-- Everyone is told that a guess was right or wrong, but not what it was.
+- Everyone is told that a guess was right or wrong, but not what it was. Only `history` shows that.
 - A game goes on without a player who leaves, and ends when only one is left. Someone who has left can't win, and equal totals share the win.
 - With `color on`, a square is tinted by the panes and the lens. Marks show their own colors only when the picture is unveiled.
 - A connection is closed if it sends a line of over 256 bytes, or falls 64 KB behind in reading. So is one that's silent for 5 minutes before it sits down, or afterward for an hour and 25 turn times. Nobody is disconnected for silence during a game, so a player who passes that limit in one is let go when it ends.
@@ -54,3 +56,10 @@ None.
 - `rejoin KEY`, on a connection with no seat, takes the seat. The player is told the round (in a break, the one that has just ended) and the totals of those who haven't left, then what `look` shows, and then their warning, if they have one and are still in the round. Missed news isn't replayed. The others are told that the player is back.
 - The key also works while the old connection is open, with or without a game on. That connection is told so and closed. From then on nothing it sends counts, it hears no more, and its ending changes nothing. The others are told nothing.
 - A mistyped key and an expired one get the same refusal. A seated player's `rejoin KEY` is refused whatever the key. As with `join`, a line with the wrong number of words gets advice, seated or not. Nobody else hears of a refusal.
+
+### The round's moves
+- `history` lists the round's slides, passes, guesses, folds and missed turns, oldest first, under `Moves in round 1:`, or says `No moves yet in round 1.` Refused moves, free guesses, `Time is up.` and comings and goings aren't listed. The moves of someone who has left stay.
+- A guess reads `ann guesses crown, which is wrong.` or `ann guesses crown, and earns 94.`, with the name that `pictures` lists. Every other move has the line that the table was told, with no board, warning or blank line.
+- While the round is on, only the player's own guesses read that way, even if they're done with the picture. That includes their right answer, which tells them nothing new. A rival's guess has the line that the table was told at the time: `ann guesses wrong, and has 2 guesses left.` or `ann names the picture, for 94 points!`
+- In a break it lists the round that has just ended, with everyone's guesses named, and each new round begins with an empty list.
+- With no seat, or no game on, it's refused just as `look` is. A game's last round has no break, so it can't be listed once it's over.
