@@ -58,7 +58,7 @@ pub type Event =
   | passed(Seat)
   | ran_out_of_time(Seat, Penalty)
   | guessed_right(Seat, points: Int)
-  | guessed_wrong(Seat)
+  | guessed_wrong(Seat, guesses_left: Int)
   | folded(Seat)
   | last_call_ended
 
@@ -261,7 +261,8 @@ fn Game.apply(edit self, seat: Seat, move: Move) -> Event {
       :passed(seat)
     }
     :guess(title) => {
-      :right(points) = @round.guess(seat, title) else return :guessed_wrong(seat)
+      :right(points) =
+        @round.guess(seat, title) else return :guessed_wrong(seat, @round.guesses_left(seat))
       @contestants[seat].score += points
       :guessed_right(seat, points)
     }

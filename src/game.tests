@@ -26,7 +26,7 @@ test "each player opens equally often, and no picture comes twice" (count: Playe
 test "a turn ends at its deadline, whatever is guessed meanwhile" {
   start = Clock.monotonic()
   var game = game_for(3)
-  expect game.play(0, :guess("nothing"), start + 10s) == :guessed_wrong(0)
+  expect game.play(0, :guess("nothing"), start + 10s) == :guessed_wrong(0, 2)
   expect game.play(2, game.answer(), start + 20s) == :guessed_right(2, 100)
   expect game.tick(start + 29s) is none
   expect game.tick(start + 30s) == :ran_out_of_time(0, :warned)

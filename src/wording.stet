@@ -17,10 +17,10 @@ pub fn announcement(game: Game, event: Event, seat: Seat, style: Style, key: Key
     result.starts_with("{news(game, event, seat, key)}\n{board_for(game, seat, style)}\n")
   }
 
-  headline = news(game, event, seat, key)
+  text = news(game, event, seat, key)
   next = aftermath(game, seat, style)
-  if event is not :round_began | :slid(_, _, _, _) { return "{headline}\n{next}" }
-  "{headline}\n{board_for(game, seat, style)}\n{next}"
+  if event is not :round_began | :slid(_, _, _, _) { return "{text}\n{next}" }
+  "{text}\n{board_for(game, seat, style)}\n{next}"
 }
 
 pub fn has_sat_down(name: Str, names: [Text]) -> Text {
@@ -89,25 +89,30 @@ pub fn news(game: Game, event: Event, listener: Seat, key: Key) -> Text {
     if listener == seat { result == "{line}\n{warning}" } else { result == line }
   }
 
+  text = headline(game, event)
   match event {
-    :round_began => {
-      "\n{how_to_rejoin(key)}\n=== Round {game.round_number} of {game.round_count()} ==="
-    }
+    :round_began => "\n{how_to_rejoin(key)}\n{text}"
+    :slid(_, _, _, _) => "\n{text}"
+    :ran_out_of_time(seat, :warned) if seat == listener => "{text}\n{warning}"
+    else => text
+  }
+}
+
+// The line that the whole table is told of an event. It reads the same all through its round.
+fn headline(game: Game, event: Event) -> Text {
+  match event {
+    :round_began => "=== Round {game.round_number} of {game.round_count()} ==="
     :slid(seat, tint, direction, distance) => {
-      "\n{name_at(game, seat)} slides {tint.name} {direction.name} {distance}."
+      "{name_at(game, seat)} slides {tint.name} {direction.name} {distance}."
     }
     :passed(seat) => "{name_at(game, seat)} passes."
-    :ran_out_of_time(seat, :warned) => {
-      line = "{name_at(game, seat)} runs out of time."
-      if seat == listener { "{line}\n{warning}" } else { line }
-    }
+    :ran_out_of_time(seat, :warned) => "{name_at(game, seat)} runs out of time."
     :ran_out_of_time(seat, :put_out) => {
       "{name_at(game, seat)} runs out of time again, and is out of this round."
     }
     :guessed_right(seat, points) => "{name_at(game, seat)} names the picture, for {points} points!"
-    :guessed_wrong(seat) => {
-      left = game.round.guesses_left(seat).with_noun("guess", "guesses")
-      "{name_at(game, seat)} guesses wrong, and has {left} left."
+    :guessed_wrong(seat, left) => {
+      "{name_at(game, seat)} guesses wrong, and has {left.with_noun("guess", "guesses")} left."
     }
     :folded(seat) => "{name_at(game, seat)} folds."
     :last_call_ended => "Time is up."
