@@ -20,6 +20,7 @@ Add `--turn-time 20s` to change the 45 seconds that a turn may take, and `--rejo
 | `pass` | leave the panes alone, on your turn |
 | `guess crown` | name the picture, at any time, with three tries a round |
 | `fold` | give up on this picture |
+| `history` | list this round's moves, or in a break the last round's. What a rival guessed is shown only once the round is over |
 | `color on`, `color off` | tint the board, if your terminal can |
 | `pictures`, `look`, `help`, `quit` | list the 32 pictures, see the board again, read the rules, leave |
 

@@ -17,7 +17,7 @@ fn is_name(text: Str) -> Bool {
 }
 
 // What a player can ask of the table that they're sitting at.
-pub type Request = start | look | use_style(Style) | play(Move)
+pub type Request = start | look | history | use_style(Style) | play(Move)
 
 pub type Command =
   | join(player: Name, table: Name)
@@ -41,6 +41,7 @@ pub fn parse(line: [u8]) -> Command {
     ["rejoin", ..] => :mistake("Type: rejoin KEY")
     ["start"] => :ask(:start)
     ["look"] => :ask(:look)
+    ["history"] => :ask(:history)
     ["color", "on"] => :ask(:use_style(:ansi))
     ["color", "off"] => :ask(:use_style(:plain))
     ["color", ..] => :mistake("Type: color on, or color off")

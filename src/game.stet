@@ -14,6 +14,7 @@ pub type Game {
   pub readonly contestants: List<Contestant>,
   pub readonly round: Round,
   pub readonly round_number: Int = 1,
+  pub readonly history: List<Event> = [],  // this round's moves and missed turns, oldest first
   pub readonly turn_time: Duration,
   deadline: MonotonicTime,          // when the game moves on by itself
   pictures: Frozen<List<Picture>>,  // one for each round
@@ -113,6 +114,7 @@ pub spec fn Game.agrees_with(self, other: Game) -> Bool {
   @round.agrees_with(other.round)
     and @contestants == other.contestants
     and @round_number == other.round_number
+    and @history == other.history
     and @pictures.size == other.pictures.size
     and @turn_time == other.turn_time
     and @deadline == other.deadline
@@ -246,6 +248,7 @@ pub fn Game.play(edit self, seat: Seat, move: Move, now: MonotonicTime) -> Event
 
   before = @stage()
   event = @apply(seat, move)
+  @history.push(event)
   @restart_clock_if_past(before, now)
   event
 }
@@ -339,7 +342,11 @@ pub fn Game.tick(edit self, now: MonotonicTime) -> Event? {
   if not @is_due(now) { return none }
   before = @stage()
   event: Event = match before {
-    :turn(seat, _) => :ran_out_of_time(seat, @round.miss_turn(seat))
+    :turn(seat, _) => {
+      miss: Event = :ran_out_of_time(seat, @round.miss_turn(seat))
+      @history.push(miss)
+      miss
+    }
     :last_call => {
       @end_round()
       :last_call_ended
@@ -369,7 +376,14 @@ fn Game.end_round(edit self) {
 }
 
 fn Game.begin_next_round(edit self) {
-  claim identical(self, Game { ..old self, round: @round, round_number: @round_number, rng: @rng })
+  claim identical(self, Game {
+    ..old self,
+    round: @round,
+    round_number: @round_number,
+    history: [],
+    rng: @rng,
+  })
+
   claim @round_number == old @round_number + 1
     and @round.is_fresh((old @round_number) % @contestants.size)
 
@@ -381,6 +395,7 @@ fn Game.begin_next_round(edit self) {
   count = @contestants.size
   @round = round.deal(@pictures[@round_number], count, @round_number % count, edit @rng)
   @round_number += 1
+  @history.clear()
   for seat, contestant in @contestants {
     invariant every other in 0..count {
       (@round.standing(other) is :guessing) == (other >= seat or not @contestants[other].has_left)

@@ -43,6 +43,8 @@ pub const rules = """
     fold                give up on this picture
     pictures            list what the picture might be
     look                show the board again
+    history             list this round's moves (a rival's guess stays secret
+                        until the round is over)
     color on            tint the board, if your terminal can (color off undoes it)
     quit                leave
   """

@@ -286,6 +286,7 @@ test "help is there before and after sitting down" with scenarios {
     answers = send("ann", "help\npictures\n")
     expect answers.contains("guess WORD") and answers.ends_with("tree, umbrella\n")
     expect answers.contains("Run out of time on two of your turns")
+    expect answers.contains("\n  history ")
     expect answers.contains("rejoin KEY") and answers.contains("your seat is held")
     seat(["ann"])
     expect send("ann", "help\npictures\n") == answers
@@ -1006,5 +1007,155 @@ test "a seat can be taken from a connection that has stopped reading" with scena
     // Its fold had yet to be read, and now never counts.
     expect write_bytes("ann", "", 1s).bytes().ends_with(seat_taken)
     expect receive("bob") == "" and receive("ann2") == ""
+  })
+}
+
+// What a player is told for `history`, after any news that they had yet to read.
+fn history(player: Str) -> Text {
+  _ = receive(player)
+  send(player, "history\n")
+}
+
+fn round_1(moves: [Text]) -> Text { "Moves in round 1:\n{moves.join("\n")}\n" }
+
+test "history lists the moves in order, to the player who asks alone" with scenarios {
+  with_server(() => {
+    _ = start_in_den()
+    expect history("bob") == "No moves yet in round 1.\n"
+    _ = send("ann", "r l 12\n")
+    _ = send("bob", "pass\n")
+    _ = send("ann", "green up 2\n")
+    _ = receive("bob")
+
+    moves = round_1(["ann slides red left 12.", "bob passes.", "ann slides green up 2."])
+    expect history("ann") == moves and receive("bob") == ""
+    expect history("bob") == moves and receive("ann") == ""
+  })
+}
+
+// Starts a game between ann and bob, whose first picture isn't the sailboat or the crown, and
+// returns its title.
+fn start_without_sailboat_or_crown() -> Text {
+  _ = start_in_den()
+  loop {
+    answer = study("ann")[0]
+    if answer is not "sailboat" | "crown" { return answer }
+    for player in ["ann", "bob"] {
+      _ = send(player, "quit\n")
+      close(player)
+    }
+
+    _ = start_in_den()
+  }
+}
+
+test "history names a player's own guesses, and leaves out refused and free moves" with scenarios {
+  with_server(() => {
+    answer = start_without_sailboat_or_crown()
+    _ = send("ann", "guess boat\nguess ship\nguess blancmange\nred up 5\n")
+    _ = send("bob", "pass\n")
+    wrong = "ann guesses sailboat, which is wrong."
+    expect history("ann") == round_1([wrong])
+
+    _ = send("ann", "pass\nguess {answer}\n")
+    expect history("ann") == round_1([wrong, "ann passes.", "ann guesses {answer}, and earns 97."])
+  })
+}
+
+test "history names every guess in the break, and is empty in the next round" with scenarios {
+  with_server(() => {
+    answer = start_without_sailboat_or_crown()
+    _ = send("ann", "guess crown\nguess {answer}\n")
+    _ = send("bob", "fold\n")
+    expect history("bob") == round_1([
+      "ann guesses crown, which is wrong.",
+      "ann guesses {answer}, and earns 100.",
+      "bob folds.",
+    ])
+
+    wait(10s)
+    expect history("bob") == "No moves yet in round 2.\n"
+  })
+}
+
+test "history keeps a rival's guesses secret while the round is on" with scenarios {
+  with_server(() => {
+    start(["ann", "bob", "cy"])
+    titles = study("ann")
+    _ = send("ann", "guess {titles[1]}\nguess {titles[2]}\nguess {titles[0]}\n")
+    _ = send("bob", "guess {titles[3]}\n")
+    _ = send("cy", "fold\n")
+    anns_told: List<Text> = [
+      "ann guesses wrong, and has 2 guesses left.",
+      "ann guesses wrong, and has 1 guess left.",
+      "ann names the picture, for 100 points!",
+    ]
+    anns_named: List<Text> = [
+      "ann guesses {titles[1]}, which is wrong.",
+      "ann guesses {titles[2]}, which is wrong.",
+      "ann guesses {titles[0]}, and earns 100.",
+    ]
+    bobs_told: List<Text> = ["bob guesses wrong, and has 2 guesses left.", "cy folds."]
+    bobs_named: List<Text> = ["bob guesses {titles[3]}, which is wrong.", "cy folds."]
+    expect history("ann") == round_1(anns_named + bobs_told)
+    expect history("bob") == round_1(anns_told + bobs_named)
+    expect history("cy") == round_1(anns_told + bobs_told)
+
+    // A guess stays secret when its player leaves, until the round is over.
+    _ = send("ann", "quit\n")
+    expect history("bob") == round_1(anns_told + bobs_named)
+    _ = send("bob", "fold\n")
+    expect history("cy") == round_1(anns_named + bobs_named + ["bob folds."])
+  })
+}
+
+test "history has the moves that were made while a player was away" with scenarios {
+  with_server(() => {
+    (key, _) = start_in_den()
+    _ = send("ann", "red left 12\n")
+    close("ann")
+    _ = send("bob", "blue right 5\n")
+    _ = rejoin("ann", key)
+    expect history("ann") == round_1(["ann slides red left 12.", "bob slides blue right 5."])
+  })
+}
+
+test "asking for history neither clears a warning nor buys time" with scenarios {
+  with_options(["--turn-time", "2s"], () => {
+    _ = start_in_den()
+    wait(2s)
+    passed_at = checkpoint().at
+    _ = send("bob", "pass\n")
+    wait(600ms)
+    moves: List<Text> = ["ann runs out of time.", "bob passes."]
+    expect history("ann") == round_1(moves)
+
+    wait(2s + 250ms - Duration.from_ms(checkpoint().at - passed_at))
+    put_out = "ann runs out of time again, and is out of this round."
+    expect receive("ann").starts_with(put_out)
+    expect history("bob") == round_1(moves + [put_out])
+  })
+}
+
+test "history keeps the moves of a player who has left" with scenarios {
+  with_server(() => {
+    _ = seat_in_den()
+    _ = send("cy", "join cy den\n")
+    _ = send("ann", "start\npass\n")
+    _ = send("bob", "red right 3\nquit\n")
+    _ = send("cy", "pass\n")
+    expect history("cy") == round_1(["ann passes.", "bob slides red right 3.", "cy passes."])
+  })
+}
+
+test "history needs a seat and a game, and a new game's is empty" with scenarios {
+  with_server(() => {
+    _ = start_in_den()
+    expect history("cy") == "Sit down first. Type: join NAME\n"
+    _ = send("ann", "pass\n")
+    _ = send("bob", "quit\n")
+    expect history("ann") == "There's no game yet. Type start when everyone's here.\n"
+    _ = send("cy", "join cy den\nstart\n")
+    expect history("ann") == "No moves yet in round 1.\n"
   })
 }

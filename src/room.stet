@@ -205,6 +205,7 @@ pub fn Room.handle(edit self, name: Str, request: Request, now: MonotonicTime, s
   match request {
     :start => @start(now, seed)
     :look => @look(name)
+    :history => @list_moves(name)
     :use_style(style) => @use_style(name, style)
     :play(move) => @play(name, move, now)
   }
@@ -235,6 +236,11 @@ fn Room.look(edit self, name: Str) {
   game = @game else fail Refusal.not_started
   style = @members[@position_of(name)].style
   @tell(name, wording.look(game, game.seat_of(name), style))
+}
+
+fn Room.list_moves(edit self, name: Str) {
+  game = @game else fail Refusal.not_started
+  @tell(name, wording.history(game, game.seat_of(name)))
 }
 
 fn Room.use_style(edit self, name: Str, style: Style) {

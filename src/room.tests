@@ -72,6 +72,7 @@ test "a player is put out just when they miss the turn after a warning" (steps: 
     for seat, name in names {
       if not room.names().has(name) { continue }
       text = room.take_outbox(name).text
+      if step == :ask(seat, :history) { continue }  // Its reply repeats old news.
       has_missed = step is :wait and stage is :turn(mover, _) and mover == seat
       expect text.contains("{name} runs out of time again") == (has_missed and is_warned[seat])
       expect text.contains("Miss your next turn") == (has_missed and not is_warned[seat])

@@ -256,6 +256,12 @@ pub fn Round.solution(self) -> Solution? {
   if @is_over() { Solution { title: @title, picture: @puzzle.clean } } else { none }
 }
 
+// The only way for another module to get at what a seat has guessed, oldest first. While the round
+// is on, a rival's guesses would give away the answer, or what it isn't.
+pub fn Round.guesses_shown_to(self, viewer: Seat, guesser: Seat) -> [Text]? {
+  if viewer == guesser or @is_over() { @players[guesser].guesses[..] } else { none }
+}
+
 pub fn Round.is_over(self) -> Bool { not @players.any(player => player.is_guessing()) }
 
 // This is none once the turns have run out, or the round is over.

@@ -50,6 +50,25 @@ pub fn look(game: Game, seat: Seat, style: Style) -> Text {
   "{board_for(game, seat, style)}\n{prompt(game, seat)}"
 }
 
+pub fn history(game: Game, listener: Seat) -> Text {
+  if game.history.is_empty() { return "No moves yet in round {game.round_number}." }
+  lines = game.history.map(event => history_line(game, event, listener))
+  "Moves in round {game.round_number}:\n{lines.join("\n")}"
+}
+
+// A guess that the listener may not see reads as it did at the time, like any other move.
+fn history_line(game: Game, event: Event, listener: Seat) -> Text {
+  match event {
+    :guessed_wrong(seat, left) if game.round.guesses_shown_to(listener, seat) is some(titles) => {
+      "{name_at(game, seat)} guesses {titles[round.max_guesses - left - 1]}, which is wrong."
+    }
+    :guessed_right(seat, points) if game.round.guesses_shown_to(listener, seat) is some(titles) => {
+      "{name_at(game, seat)} guesses {titles[titles.size - 1]}, and earns {points}."
+    }
+    else => headline(game, event)
+  }
+}
+
 // All that a player is told on taking their seat back.
 pub fn welcome_back(game: Game?, name: Str, style: Style) -> Text {
   claim if game is some(game_on) {
