@@ -614,7 +614,8 @@ fn play_script(number: Int) -> Hearing {
     (1, "pass"),
     (2, "guess {titles[31 - number]}\nlook\ncolor off\npictures\nhelp\nstart\njoin eve"),
     (2, "guess {titles[0]}"),
-    (0, "fold\nlook"),
+    (0, "fold\nlook\nhistory"),
+    (3, "history"),
     (0, "quit"),
   ]
   var transcripts = List.filled(4, Text(""))
@@ -1157,5 +1158,39 @@ test "history needs a seat and a game, and a new game's is empty" with scenarios
     expect history("ann") == "There's no game yet. Type start when everyone's here.\n"
     _ = send("cy", "join cy den\nstart\n")
     expect history("ann") == "No moves yet in round 1.\n"
+  })
+}
+
+fn guessers_in(text: Str) -> List<Text> {
+  text.lines().filter(line => line.contains(" guesses ")).map(line => copy line.cut(' ').0)
+}
+
+test "players who guess and ask at once are all given one order of moves" with scenarios {
+  with_server(() => {
+    players = ["ann", "bob", "cy"]
+    start(players)
+    lines = "guess {study("ann")[1]}\nhistory\n"
+    replies = simulate(only: [], () => tasks.map(players, player => send(player, lines)))
+    order = guessers_in(history("ann"))
+    expect order.sorted() == ["ann", "bob", "cy"]
+    for seat, reply in replies {
+      // The news comes in that order, and the list has just the moves that were told before it.
+      (news, rest) = reply.cut_text("Moves in round 1:\n")
+      told = guessers_in(news)
+      expect told.has(players[seat]) and told == order[..told.size]
+      expect guessers_in(rest else "") == order
+      expect reply.count("which is wrong") == 1
+    }
+  })
+}
+
+test "the end of a last call isn't a move" with scenarios {
+  with_server(() => {
+    _ = start_in_den()
+    movers = List.filled_by(24, turn => four[turn % 2])
+    for player in movers { _ = send(player, "pass\n") }
+    wait(45s + 250ms)
+    expect receive("ann").contains("Time is up.\n")
+    expect history("ann") == round_1(movers.map(player => "{player} passes."))
   })
 }

@@ -1,4 +1,5 @@
 import ./command
+import ./gallery
 
 fn key_of(name: Str) -> Key { "key-of-{name}" }
 
@@ -165,6 +166,7 @@ test "dropping and coming back is the same as sitting silent" (happenings: List<
     expect room.game?.stage() == silent.game?.stage()
     expect room.game?.contestants == silent.game?.contestants
     expect room.game?.round == silent.game?.round
+    expect room.game?.history == silent.game?.history
     for seat, name in names {
       is_seated = silent.names().has(name) and (silent.has_game() or seconds_away[seat] is none)
       expect room.names().has(name) == is_seated
@@ -174,5 +176,85 @@ test "dropping and coming back is the same as sitting silent" (happenings: List<
     }
 
     if not room.has_game() { return }
+  }
+}
+
+// A move as the table was told it, and as it reads to someone who may know what was guessed.
+data Heard { player: Text, told: Text, in_full: Text }
+
+// The move that some news tells of, if any. `title` is the last word that was guessed.
+fn move_in(news: Str, title: Str) -> Heard? {
+  told = try news.trim().lines().first()
+  [player, verb, ..] = told.words().list() else return none
+  in_full: Text = match verb {
+    "slides" | "passes." | "folds." | "runs" => told
+    "guesses" => "{player} guesses {title}, which is wrong."
+    "names" => "{player} guesses {title}, and earns {try told.words().get(5)}."
+    else => return none
+  }
+
+  Heard { player, told, in_full }
+}
+
+// The answer to the round that's on, which is unveiled at a copy of the table.
+fn answer_at(take game: Game) -> Text {
+  for seat in 0..game.contestants.size { game.leave(seat, Clock.monotonic()) }
+  (game.round.solution() else panic("everyone has left")).title
+}
+
+type PictureIndex = Int where 0 <= it < 32
+type Deed = move(Seat, Move) | guess(Seat, PictureIndex) | answer(Seat) | quit(Seat) | wait
+
+// The model is a list of what ann, who never quits, has heard. Everyone asks after every deed.
+test "history is what the table was told, with the guesses that one may know" (deeds: List<Deed>) {
+  names: List<Name> = ["ann", "bob", "cy", "dee"]
+  var room = Room(30s), now = Clock.monotonic(), heard = List<Heard>(), number = 1, is_on = true
+  for name in names { room.seat(name) }
+  room.handle("ann", :start, now, 1)
+  _ = room.take_outbox("ann")
+  for deed in deeds {
+    title: Text = match deed {
+      :move(_, :guess(word)) => word
+      :guess(_, index) => gallery.pictures[index].title
+      else => answer_at(room.game else return)
+    }
+
+    match deed {
+      :move(seat, move) if room.names().has(names[seat]) => {
+        room.handle(names[seat], :play(move), now, 2)
+      }
+      :guess(seat, _) | :answer(seat) if room.names().has(names[seat]) => {
+        room.handle(names[seat], :play(:guess(title)), now, 2)
+      }
+      :quit(seat) if seat > 0 and room.names().has(names[seat]) => room.leave(names[seat], now)
+      :move(_, _) | :guess(_, _) | :answer(_) | :quit(_) => {}
+      :wait => {
+        now += 30s
+        room.tick(now)
+      }
+    }
+
+    news = room.take_outbox("ann").text
+    if news.contains("Game over") { return }
+    if move_in(news, title) is some(move) { heard.push(move) }
+    if news.contains("It was the") { is_on = false }
+    if news.contains("=== Round") {
+      heard.clear()
+      number += 1
+      is_on = true
+    }
+
+    for name in room.names() {
+      _ = room.take_outbox(name)
+      room.handle(name, :history, now, 2)
+      lines =
+        heard.map(move => if is_on and move.player != name { move.told } else { move.in_full })
+      expect room.take_outbox(name).text
+        == if lines.is_empty() {
+          "No moves yet in round {number}.\n"
+        } else {
+          "Moves in round {number}:\n{lines.join("\n")}\n"
+        }
+    }
   }
 }

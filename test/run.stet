@@ -82,12 +82,17 @@ fn play_longest_round(clients: [net.Conn], table: Str) {
   }
 
   clients[0].add("start\n".bytes)
+  var slides = ""
   for turn in 0..24 {
     for client in clients { wait_for(client, "Turn {turn + 1} of 24") }
-    clients[turn % 4].add("red {["left", "right"][turn % 2]} 12\n".bytes)
+    slide = "red {["left", "right"][turn % 2]} 12\n"
+    clients[turn % 4].add(slide.bytes)
+    slides.add("{players[turn % 4]} slides {slide.trim()}.\n")
   }
 
   for client in clients { wait_for(client, "No turns are left") }
+  for client in clients { ask(client, "history\n", "Moves in round 1:\n{slides}") }
+
   for client in clients { client.add("fold\n".bytes) }
   for client in clients { wait_for(client, "=== Round 2 of 4 ===") }
 }
