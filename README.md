@@ -72,15 +72,20 @@ If your connection ends during a game, your seat is held for 2 minutes, with you
 - No two seats have the same lens. Each passes two of red, green and blue, except that at a table of four the seat that's due to open the round gets one that passes just one, even if its player has left. The lenses, the marks and the answer don't change during a round.
 
 **Secrets**
-- While a round is on, what goes into a player's outbox doesn't depend on a rival's lens, the words that were guessed, the answer, a later picture, or a mark that's filtered out. Take two tables that differ only in those, and let anyone join, leave, start, move, look, change color, drop, come back or run out of time at both. If each guess is right, wrong or repeated at both alike, and the player's own lens and view are the same, they get the same bytes and the same refusals.
-- The two tables also go on having the same panes, turns, deadlines, standings and totals.
+- While a round is on, what goes into a player's outbox doesn't depend on a rival's lens, the words that rivals guessed, the answer, a later picture, or a mark that's filtered out. Take two tables that differ only in those, and let anyone join, leave, start, move, look, change color, drop, come back or run out of time at both. If each guess is right, wrong or repeated at both alike, and the player's own lens and view are the same, they get the same bytes and the same refusals.
+- The same goes when anyone asks for `history`. A player who asks is shown their own guesses, so those have to be the same words at both tables. Nothing else that they're told depends even on those.
+- The two tables also go on having the same panes, turns, deadlines, standings, totals and list of moves.
 - What goes into a player's outbox never depends on a rival's key, in a round or out of one. Take two tables with the same game, or none, whose other players have different keys. Any of those steps, taken at both, gives that player the same bytes.
 
 **Moving**
 - Panes stay on the board. In a round only a slide moves one, and a slide is accepted exactly when it's that seat's turn and the pane has room. It moves the named pane by that many squares in that direction, and leaves the other two.
-- A move is made once, from the seat of the player who asked. If it's refused, the game doesn't change, not even its clock, and nobody else hears of it. The same goes for looking, and for changing color.
+- A move is made once, from the seat of the player who asked. If it's refused, the game doesn't change, not even its clock, and nobody else hears of it. The same goes for looking, asking for `history` and changing color.
 - A table admits a player exactly when it has no game on, a seat is free and nobody there has that name. The server also refuses a key as a name, which is only tested.
 - Players are seated in the order that they sat down. Turns go round in that order, and skip just those who have scored or dropped out. A slide, a pass or a miss uses one turn, and nothing else does.
+
+**The round's moves**
+- A round's list begins empty. Each accepted move and each missed turn goes on its end, once. Nothing else changes it until the next round, whoever leaves, drops or comes back.
+- `history` is answered exactly when a game is on, with one line for each of those, in order, worded for the seat of the player who asked. What a line says is only tested.
 
 **Scoring**
 - In a round, a seat gets three guesses at most, and scores once at most. Only the third wrong guess puts it out. A right answer earns more than nothing, and less than every earlier one.
@@ -108,6 +113,7 @@ If your connection ends during a game, your seat is held for 2 minutes, with you
 - That each connection acts under its own name and is sent its own outbox, with nothing secret added on the way, and that one whose seat was taken can't act, hear or leave.
 - That keys are drawn at random, find their tables, and stop working when their players leave.
 - Reading commands, the wording of the news, the unveiling and the welcome back, and the size of a prize.
+- The wording of `history`, and that it names the right picture for each guess that a player may see. In generated games, every player's list is compared with the news that the table was told.
 - Hiding the picture, that no one character gives it away, that no picture comes twice in a game, and that deals differ from one table to the next.
 - That the clock is checked until nothing is due, and that a quiet connection is never closed during a game.
 - That a lost connection's seat is held during a game, for `--rejoin-time` and up to the limit of 1,000, and is otherwise given up. Generated games with drops are compared with games in which those players sit silent.

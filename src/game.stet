@@ -47,6 +47,9 @@ pub type Game {
     every seat, was in old @contestants { @contestants[seat].score == was.score }
   }
 
+  // Only a move or the clock touches the history, so it keeps the moves of someone who leaves.
+  claim every method except [play, tick, begin_next_round] { @history == old @history }
+
 // What the game is waiting for. The last call is for guesses, after the turns have run out.
 pub type Stage = turn(seat: Seat, number: Int) | last_call | between_rounds | over
 
@@ -133,7 +136,7 @@ pub fn Game.new(names: [Text], turn_time: Duration, now: MonotonicTime, seed: u6
 
   claim result.contestants.size == names.size
     and every seat, name in names { result.contestants[seat] == Contestant { name } }
-  claim result.round_number == 1 and result.round.is_fresh(0)
+  claim result.round_number == 1 and result.round.is_fresh(0) and result.history.is_empty()
   claim result.pictures.size == min(rounds_for(names.size), gallery.pictures.size)
   claim every seat in 0..names.size { result.round.standing(seat) is :guessing }
   claim result.turn_time == turn_time and result.began_round_at(now)
@@ -185,6 +188,9 @@ pub fn Game.leaders(self) -> List<Text> {
 pub fn Game.play(edit self, seat: Seat, move: Move, now: MonotonicTime) -> Event {
   // A refused move costs nothing, and buys no time.
   claim if fails { identical(self, old self) }
+
+  // An accepted one goes on the end of the history, just as everyone is told it.
+  claim if succeeds { @history == old @history + [result] }
 
   // Nobody slides or passes out of turn, and nobody is refused a move that the rules allow.
   spec has_turn = (old self).stage() is :turn(mover, _) and mover == seat
@@ -322,6 +328,14 @@ pub fn Game.tick(edit self, now: MonotonicTime) -> Event? {
   claim if now >= old @deadline and (old self).stage() is :turn(mover, _) {
     result
       == :ran_out_of_time(mover, if (old @round).is_warned(mover) { :put_out } else { :warned })
+  }
+
+  // A missed turn goes on the end of the history, and only a new round empties it.
+  claim match result {
+    some(:round_began) => @history.is_empty()
+    some(:ran_out_of_time(seat, penalty)) =>
+      @history == old @history + [Event.ran_out_of_time(seat, penalty)]
+    else => @history == old @history
   }
 
   // Every stage ends at its deadline, and not before.

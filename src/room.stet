@@ -239,6 +239,9 @@ fn Room.look(edit self, name: Str) {
 }
 
 fn Room.list_moves(edit self, name: Str) {
+  claim succeeds == (old @game is not none)
+  claim if old @game is some(game) { @has_listed_moves(old self, game, name) }
+
   game = @game else fail Refusal.not_started
   @tell(name, wording.history(game, game.seat_of(name)))
 }

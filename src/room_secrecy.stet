@@ -32,6 +32,13 @@ spec fn shows_same(game: Game, twin: Game, seat: Seat) -> Bool {
     and game.round.view(seat) == twin.round.view(seat)
 }
 
+// Whether the round is on, and this seat has guessed the same words in both games.
+spec fn lists_same(game: Game, twin: Game, seat: Seat) -> Bool {
+  require seat < game.contestants.size == twin.contestants.size
+
+  not game.round.is_over() and game.round.has_same_guesses(twin.round, seat)
+}
+
 // Whether two tables agree, and this player can't tell them apart but by their own lens and view.
 spec fn Room.gives_nothing_away(self, twin: Room, viewer: Str) -> Bool {
   @agrees_with(twin)
@@ -254,6 +261,43 @@ pub fn starting_keeps_secrets(
   refusal == twin_refusal
 }
 
+// A player who asks for the history is shown their own guesses, so those have to be the same at
+// both tables. Their lens and view needn't be, and nor need anyone else's guesses.
+pub fn listing_keeps_secrets(
+  edit room: Room,
+  edit twin: Room,
+  viewer: Str,
+  name: Name,
+  now: MonotonicTime,
+  seed: u64,
+  twin_seed: u64,
+) -> Bool fails nothing {
+  proved require room.agrees_with(twin), room.tells_same(twin, viewer)
+  claim result and room.agrees_with(twin)
+  claim if name != viewer { room.tells_same(twin, viewer) }
+  claim if room.game is some(game) and twin.game is some(twin_game) {
+    every seat, contestant in game.contestants {
+      if contestant.name == viewer and lists_same(game, twin_game, seat) {
+        room.tells_same(twin, viewer)
+      }
+    }
+  }
+
+  claim room.gives_no_key_away(twin, old room, old twin, viewer)
+
+  spec was = room
+  spec twin_was = twin
+  refusal = room.refusal_to_handle(name, :history, now, seed)
+  twin_refusal = twin.refusal_to_handle(name, :history, now, twin_seed)
+  proof {
+    if was.game is some(game) and twin_was.game is some(twin_game) {
+      listing(was, twin_was, room, twin, viewer, name, game, twin_game)
+    }
+  }
+
+  refusal == twin_refusal
+}
+
 // This covers every other request.
 pub fn asking_keeps_secrets(
   edit room: Room,
@@ -266,7 +310,7 @@ pub fn asking_keeps_secrets(
   twin_seed: u64,
 ) -> Bool fails nothing {
   proved require room.agrees_with(twin), room.tells_same(twin, viewer)
-  proved require request is not :play(_) | :start
+  proved require request is not :play(_) | :start | :history
   claim result and room.gives_nothing_away(twin, viewer)
   claim room.gives_no_key_away(twin, old room, old twin, viewer)
 
@@ -457,6 +501,32 @@ proof fn looking(
   } by {
     prove member == twin_was.members[position]
   }
+}
+
+proof fn listing(
+  was: Room,
+  twin_was: Room,
+  room: Room,
+  twin: Room,
+  viewer: Str,
+  name: Str,
+  game: Game,
+  twin_game: Game,
+) {
+  require was.agrees_with(twin_was), was.tells_same(twin_was, viewer)
+  require identical(was.game, game), identical(twin_was.game, twin_game)
+  require room.has_listed_moves(was, game, name), twin.has_listed_moves(twin_was, twin_game, name)
+
+  claim room.agrees_with(twin)
+  claim if name != viewer
+      or identical(game, twin_game)
+      or lists_same(game, twin_game, game.seat_of(name)) {
+    room.tells_same(twin, viewer)
+  }
+
+  prove twin_game.seat_of(name) == game.seat_of(name)
+
+  history_keeps_secrets(game, twin_game, game.seat_of(name))
 }
 
 proof fn giving_back(

@@ -83,6 +83,13 @@ spec fn Room.has_shown_board(self, was: Room, game: Game, name: Str) -> Bool {
   }
 }
 
+// The history is worded for the seat with this name, so the guesses in it are that player's own.
+spec fn Room.has_listed_moves(self, was: Room, game: Game, name: Str) -> Bool {
+  game.seat_of(name) returns _
+    and wording.history(game, game.seat_of(name)) returns _
+    and @has_told(was, name, wording.history(game, game.seat_of(name)))
+}
+
 fn Room.without(self, name: Str) -> Room {
   Room { ..self, members: @members.filter(member => member.name != name) }
 }

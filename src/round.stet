@@ -209,6 +209,10 @@ pub spec fn Round.has_same_player(self, other: Round, seat: Seat) -> Bool {
   @players[seat] == other.players[seat]
 }
 
+pub spec fn Round.has_same_guesses(self, other: Round, seat: Seat) -> Bool {
+  @players[seat].guesses == other.players[seat].guesses
+}
+
 // Whether two rounds are the same in all that's public. They may differ in their answers and marks,
 // in every lens, and in what each guess was.
 pub spec fn Round.agrees_with(self, other: Round) -> Bool {

@@ -51,6 +51,27 @@ proof fn catching_up_keeps_secrets(game: Game, twin: Game, seat: Seat, style: St
   same_stage(game, twin)
 }
 
+// While the round is on, the only secret in a seat's history is what it guessed itself.
+proof fn history_keeps_secrets(game: Game, twin: Game, seat: Seat) {
+  require game.agrees_with(twin), seat < game.contestants.size
+
+  claim if lists_same(game, twin, seat)
+      and wording.history(game, seat) returns text
+      and wording.history(twin, seat) returns twin_text {
+    text == twin_text
+  }
+
+  same_stage(game, twin)
+  if lists_same(game, twin, seat)
+      and wording.history(game, seat) returns _
+      and wording.history(twin, seat) returns _ {
+    lines = wording.history_lines(game, seat)
+    twin_lines = wording.history_lines(twin, seat)
+    prove every at, line in lines { line == twin_lines[at] }
+    prove lines == twin_lines
+  }
+}
+
 // The end of a round shows its answer and its lenses, but no guess, and nothing of a later round.
 pub proof fn unveiling_keeps_secrets(game: Game, twin: Game, solution: Solution, style: Style) {
   require game.agrees_with(twin)

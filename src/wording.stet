@@ -51,13 +51,28 @@ pub fn look(game: Game, seat: Seat, style: Style) -> Text {
 }
 
 pub fn history(game: Game, listener: Seat) -> Text {
-  if game.history.is_empty() { return "No moves yet in round {game.round_number}." }
-  lines = game.history.map(event => history_line(game, event, listener))
-  "Moves in round {game.round_number}:\n{lines.join("\n")}"
+  claim history_lines(game, listener) returns _
+    and result == under_heading(game.round_number, history_lines(game, listener))
+
+  under_heading(game.round_number, history_lines(game, listener))
+}
+
+fn under_heading(round_number: Int, moves: [Text]) -> Text {
+  if moves.is_empty() { return "No moves yet in round {round_number}." }
+  "Moves in round {round_number}:\n{moves.join("\n")}"
+}
+
+pub fn history_lines(game: Game, listener: Seat) -> List<Text> {
+  claim result.size == game.history.size and every at, event in game.history {
+    history_line(game, event, listener) returns _
+      and result[at] == history_line(game, event, listener)
+  }
+
+  game.history.map(event => history_line(game, event, listener))
 }
 
 // A guess that the listener may not see reads as it did at the time, like any other move.
-fn history_line(game: Game, event: Event, listener: Seat) -> Text {
+pub fn history_line(game: Game, event: Event, listener: Seat) -> Text {
   match event {
     :guessed_wrong(seat, left) if game.round.guesses_shown_to(listener, seat) is some(titles) => {
       "{name_at(game, seat)} guesses {titles[round.max_guesses - left - 1]}, which is wrong."
