@@ -524,8 +524,6 @@ proof fn listing(
     room.tells_same(twin, viewer)
   }
 
-  prove twin_game.seat_of(name) == game.seat_of(name)
-
   history_keeps_secrets(game, twin_game, game.seat_of(name))
 }
 

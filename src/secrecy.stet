@@ -61,14 +61,12 @@ proof fn history_keeps_secrets(game: Game, twin: Game, seat: Seat) {
     text == twin_text
   }
 
-  same_stage(game, twin)
   if lists_same(game, twin, seat)
       and wording.history(game, seat) returns _
       and wording.history(twin, seat) returns _ {
     lines = wording.history_lines(game, seat)
     twin_lines = wording.history_lines(twin, seat)
     prove every at, line in lines { line == twin_lines[at] }
-    prove lines == twin_lines
   }
 }
 
@@ -135,7 +133,6 @@ pub proof fn play_keeps_secrets(
     prove (outcome is :accepted(_)) == (twin_outcome is :accepted(_))
     prove outcome == twin_outcome
     prove next.round.panes == twin_next.round.panes
-    prove next.round.turns_taken == twin_next.round.turns_taken
     prove next.round.has_agreeing_players(twin_next.round)
     same_mover(game.round, twin.round, next.round, twin_next.round)
     same_stage(next, twin_next)
