@@ -14,7 +14,7 @@ pub type Game {
   pub readonly contestants: List<Contestant>,
   pub readonly round: Round,
   pub readonly round_number: Int = 1,
-  pub readonly history: List<Event> = [],  // this round's moves and missed turns, oldest first
+  pub readonly history: Frozen<List<Event>>,  // this round's moves and misses, oldest first
   pub readonly turn_time: Duration,
   deadline: MonotonicTime,          // when the game moves on by itself
   pictures: Frozen<List<Picture>>,  // one for each round
@@ -147,6 +147,7 @@ pub fn Game.new(names: [Text], turn_time: Duration, now: MonotonicTime, seed: u6
   Game {
     contestants: names.map(name => Contestant { name }),
     round: first_round,
+    history: Frozen.of([]),
     turn_time,
     deadline: now + turn_time,
     pictures: Frozen.of(pictures),
@@ -254,7 +255,7 @@ pub fn Game.play(edit self, seat: Seat, move: Move, now: MonotonicTime) -> Event
 
   before = @stage()
   event = @apply(seat, move)
-  @history.push(event)
+  @history.edit_value(moves => moves.push(event))
   @restart_clock_if_past(before, now)
   event
 }
@@ -358,7 +359,7 @@ pub fn Game.tick(edit self, now: MonotonicTime) -> Event? {
   event: Event = match before {
     :turn(seat, _) => {
       miss: Event = :ran_out_of_time(seat, @round.miss_turn(seat))
-      @history.push(miss)
+      @history.edit_value(moves => moves.push(miss))
       miss
     }
     :last_call => {
@@ -394,10 +395,11 @@ fn Game.begin_next_round(edit self) {
     ..old self,
     round: @round,
     round_number: @round_number,
-    history: [],
+    history: @history,
     rng: @rng,
   })
 
+  claim @history.is_empty()
   claim @round_number == old @round_number + 1
     and @round.is_fresh((old @round_number) % @contestants.size)
 
@@ -409,7 +411,7 @@ fn Game.begin_next_round(edit self) {
   count = @contestants.size
   @round = round.deal(@pictures[@round_number], count, @round_number % count, edit @rng)
   @round_number += 1
-  @history.clear()
+  @history = Frozen.of([])
   for seat, contestant in @contestants {
     invariant every other in 0..count {
       (@round.standing(other) is :guessing) == (other >= seat or not @contestants[other].has_left)
