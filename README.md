@@ -85,7 +85,7 @@ If your connection ends during a game, your seat is held for 2 minutes, with you
 
 **The round's moves**
 - A round's list begins empty. Each accepted move and each missed turn goes on its end, once. Nothing else changes it until the next round, whoever leaves, drops or comes back.
-- `history` is answered exactly when a game is on, with one line for each of those, in order, worded for the seat of the player who asked. What a line says is only tested.
+- `history` is answered exactly when a game is on. A line is worked out for each of those moves, in order, for the seat of the player who asked. What a line says, and putting the lines under their heading, are only tested.
 
 **Scoring**
 - In a round, a seat gets three guesses at most, and scores once at most. Only the third wrong guess puts it out. A right answer earns more than nothing, and less than every earlier one.
