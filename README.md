@@ -65,54 +65,60 @@ If your connection ends during a game, your seat is held for 2 minutes, with you
 - The server holds 1,000 seats at most for players who are away. Beyond that, a player who loses their connection leaves at once.
 
 ## What's proved
+Here, what a player is *told* is the text that their table queues for them. Sending it is only tested.
+
 **Seeing**
-- The view that's worked out for a seat shows a mark exactly when some of its color passes every pane above it and that seat's lens. Every other square is a space, so taking the filtered marks away would change nothing in it.
+- A player's view shows a mark exactly when some of its color passes every pane above it and their lens. Every other square is a space, so a filtered mark looks just like an empty square.
 - The stacking order of the panes never changes a view.
-- The board that goes into a player's outbox, at the start of a round, after a slide, for `look` or on coming back, is drawn from their own seat's view and lens, whoever has left. The drawing itself is only tested.
-- No two seats have the same lens. Each passes two of red, green and blue, except that at a table of four the seat that's due to open the round gets one that passes just one, even if its player has left. The lenses, the marks and the answer don't change during a round.
+- Every board that a player is shown during play is drawn from their own view and lens, whoever has left. That's at the start of a round, after a slide, for `look` and on coming back. The drawing itself is only tested.
+- No two seats have the same lens. A lens passes two of red, green and blue. At a table of four, the seat that's due to open the round gets a lens that passes just one, even if its player has left. The lenses, the marks and the answer don't change during a round.
 
 **Secrets**
-- While a round is on, what goes into a player's outbox doesn't depend on a rival's lens, the words that rivals guessed, the answer, a later picture, or a mark that's filtered out. Take two tables that differ only in those, and let anyone join, leave, start, move, look, change color, drop, come back or run out of time at both. If each guess is right, wrong or repeated at both alike, and the player's own lens and view are the same, they get the same bytes and the same refusals.
-- The same goes when anyone asks for `history`. A player who asks is shown their own guesses, so those have to be the same words at both tables. Nothing else that they're told depends even on those.
-- The two tables also go on having the same panes, turns, deadlines, standings, totals and list of moves.
-- What goes into a player's outbox never depends on a rival's key, in a round or out of one. Take two tables with the same game, or none, whose other players have different keys. Any of those steps, taken at both, gives that player the same bytes.
+- While a round is on, a player is told nothing of a rival's lens, the words that rivals guessed, a later picture or a filtered mark. Of the answer, they're told only what their own view shows, and whether each guess was right, wrong or a repeat. This holds whoever joins, moves, looks, leaves, comes back or runs out of time.
+- While a round is on, `history` shows a player no secret but their own guesses.
+- No secret shows through the panes' positions, the turns, the deadlines, the totals or who's still in, beyond whether a guess was right, wrong or a repeat.
+- What a player is told never depends on a rival's key, in a round or out of one.
 
 **Moving**
 - Panes stay on the board. In a round only a slide moves one, and a slide is accepted exactly when it's that seat's turn and the pane has room. It moves the named pane by that many squares in that direction, and leaves the other two.
-- A move is made once, from the seat of the player who asked. If it's refused, the game doesn't change, not even its clock, and nobody else hears of it. The same goes for looking, asking for `history` and changing color.
+- A move is made once, from the seat of the player who asked. If it's refused, the game doesn't change, not even its clock, and nobody else hears of it. Looking, asking for `history` and changing color also leave the game alone, and reach nobody else.
 - A table admits a player exactly when it has no game on, a seat is free and nobody there has that name. The server also refuses a key as a name, which is only tested.
 - Players are seated in the order that they sat down. Turns go round in that order, and skip just those who have scored or dropped out. A slide, a pass or a miss uses one turn, and nothing else does.
 
 **The round's moves**
-- A round's list begins empty. Each accepted move and each missed turn goes on its end, once. Nothing else changes it until the next round, whoever leaves, drops or comes back.
-- `history` is answered exactly when a game is on. A line is worked out for each of those moves, in order, for the seat of the player who asked. What a line says, and putting the lines under their heading, are only tested.
+- A round's list begins empty. Each accepted move and each missed turn adds one entry at its end. Nothing else changes it until the next round, whoever leaves, drops or comes back.
+- The entry for a slide, a right answer or a missed turn says truly who did what. For a pass, a fold or a wrong guess that's only tested, and so is the news of it.
+- `history` is answered exactly when a game is on. It has a line for each entry, in order. The wording and layout of the reply are only tested.
 
 **Scoring**
-- In a round, a seat gets three guesses at most, and scores once at most. Only the third wrong guess puts it out. A right answer earns more than nothing, and less than every earlier one.
+- In a round, a seat gets three guesses at most, and scores once at most. A right answer earns more than nothing, and less than every earlier one.
+- A first or second wrong guess leaves a player in the round (partly proved: see below).
 - A right answer adds the prize on offer to its player's total, and nothing else changes a total. The winners are those who stayed, and whom nobody who stayed has beaten.
 
 **Waiting**
-- A turn or a last call gets exactly one turn time, which no move or departure lengthens. The first check of the clock after its deadline ends it, unless a held seat ran out sooner and has to go first, and no earlier check does.
-- A seat is waited for twice at most in a round, counting the last call, unless its own player moves. This is proved as a count that starts at two, drops with each wait, and can't be raised by anyone else.
-- A missed turn is used up. It warns its player, in their outbox alone, or puts them out if they were warned already, and until the last call the clock puts out nobody else. Nobody is dealt in warned, and only a player's own accepted slide, pass or guess clears their warning, which it always does.
+- A turn or a last call gets exactly one turn time, which no move or departure lengthens. The clock never ends it early, and does end it at the first check after its deadline, once any held seat that ran out sooner has been let go.
+- A player who makes no move is waited for twice at most in a round, counting the last call, whatever the others do.
+- A missed turn is used up. Its player alone is warned, or is put out if they were warned already. Until the last call, the clock puts out nobody else.
+- Nobody begins a round warned. A player's own accepted slide, pass or guess clears their warning, and nothing else does (partly proved: see below).
 - Someone who leaves is out of that round and every later one, and a game with one player left is over.
 
 **Coming back**
-- Losing a connection and coming back change nothing in the game, not even its clock, and the player keeps their key and color setting. So neither gives a guess, a lens, points or time, or clears a warning, and the rules on waiting hold for a rival who's away.
+- If a player's seat is held, losing the connection and coming back in time change nothing in the game, not even its clock, and they keep their key and color setting. So neither gives a guess, a lens, points or time, or clears a warning, and the rules on waiting hold for a rival who's away.
 - A table gives a seat to a new connection exactly when it's given that seat's key, and the time to come back hasn't run out. A seat has one connection at most, and nothing else changes which.
-- The new connection's outbox then holds its greeting and nothing older. The others are told only if the player was away.
+- The new connection is told its greeting and nothing older. The others are told only if the player was away.
 - A held seat is let go when its time has run out, just as if its player had quit, and deadlines are acted on in order. Otherwise it's only let go when the game ends, and the others are then told of that after the result. No seat is held without a game.
 
 ## Where the proofs stop
-- They begin at one table, with a request that has been read and a player's name or key, and they end at that player's outbox. They say nothing of a call that panics.
-- Except for keys, the proof about outboxes stops when the round ends. It says nothing of how long a reply takes. It's proved a step at a time, for each way that a table can change today, so a new way needs a proof of its own in src/room_secrecy.stet.
-- It says what a player is told, and not what they could work out. A rival's slides hint at their lens. And one 64-bit seed makes a game's pictures, lenses and noise, by a generator that isn't meant to resist someone who sets out to recover the seed from the noise.
+- They begin at one table, with a request that has been read and a player's name or key, and they end with what each player is told. They say nothing of a call that panics.
+- The two rules marked "partly proved" are proved of the code that makes each move. That a player's command runs that code, and does nothing more to them, is only tested.
+- Secrecy is proved by showing that two tables which differ only in their secrets tell a player the same bytes. Except for keys, that stops when the round ends, and it says nothing of how long a reply takes. It covers each way that a table can change today, so a new way needs a proof of its own in src/room_secrecy.stet.
+- The proof of secrecy says what a player is told, and not what they could work out. A rival's slides hint at their lens. And one 64-bit seed makes a game's pictures, lenses and noise, by a generator that isn't meant to resist someone who sets out to recover the seed from the noise.
 
 ## What's only tested
 - Drawing a view as text, in color or not. Generated boards, panes and lenses are compared with the spec's rule, square by square.
-- That each connection acts under its own name and is sent its own outbox, with nothing secret added on the way, and that one whose seat was taken can't act, hear or leave.
+- That each connection acts under its own name and is sent what its table queued for it, with nothing secret added on the way, and that one whose seat was taken can't act, hear or leave.
 - That keys are drawn at random, find their tables, and stop working when their players leave.
-- Reading commands, the wording of the news, the unveiling and the welcome back, and the size of a prize.
+- Reading commands, the wording of the news, the unveiling and the welcome back, the size of a prize, and the number of rounds.
 - The wording of `history`, and that it names the right picture for each guess that a player may see. In generated games, every player's list is compared with the news that the table was told.
 - Hiding the picture, that no one character gives it away, that no picture comes twice in a game, and that deals differ from one table to the next.
 - That the clock is checked until nothing is due, and that a quiet connection is never closed during a game.
