@@ -679,11 +679,13 @@ test "a player alone is told their key, on sitting down and before each round" w
   })
 }
 
-// Sends a key on a new connection, and returns the reply that follows the welcome.
-fn rejoin(connection: Str, key: Str) -> Text {
+// Sends a line on a new connection, and returns the reply that follows the welcome.
+fn send_first(connection: Str, line: Str) -> Text {
   expect receive(connection).starts_with("THROUGH COLORED PANES\n")
-  send(connection, "rejoin {key}\n")
+  send(connection, "{line}\n")
 }
+
+fn rejoin(connection: Str, key: Str) -> Text { send_first(connection, "rejoin {key}") }
 
 // Starts a game between ann and bob, with nothing left unread, and returns their keys.
 fn start_in_den() -> (Text, Text) {
@@ -1192,5 +1194,118 @@ test "the end of a last call isn't a move" with scenarios {
     wait(45s + 250ms)
     expect receive("ann").contains("Time is up.\n")
     expect history("ann") == round_1(movers.map(player => "{player} passes."))
+  })
+}
+
+const bob_came_and_went = "bob has lost the connection.\nbob is back.\n"
+
+const bob_keeps_dropping =
+  "bob keeps losing the connection. You won't be told again in this game.\n"
+
+// Bob drops and comes back, each time after the server has noticed.
+fn bob_comes_and_goes(key: Str, times: Int) {
+  for _ in 0..times {
+    close("bob")
+    expect rejoin("bob", key).starts_with("Welcome back, bob. Round 1 of 4.")
+  }
+}
+
+test "a table is told of ten of a player's drops, and then that there are more" with scenarios {
+  with_server(() => {
+    (_, bobs_key) = start_in_den()
+    bob_comes_and_goes(bobs_key, 50)
+    expect receive("ann") == bob_came_and_went.repeat(10) + bob_keeps_dropping
+
+    _ = send("ann", "pass\n")
+    expect receive("bob") == "ann passes.\nThe picture is worth 97. Turn 2 of 24: YOUR move.\n"
+    close("ann")
+    expect receive("bob") == ann_is_away
+  })
+}
+
+test "drops are counted through a game's rounds, and afresh in the next game" with scenarios {
+  with_server(() => {
+    (_, bobs_key) = start_in_den()
+    bob_comes_and_goes(bobs_key, 11)
+    expect receive("ann").ends_with(bob_keeps_dropping)
+    for _ in 0..4 {
+      close("bob")
+      expect rejoin("bob", bobs_key).starts_with("Welcome back, bob.") and receive("ann") == ""
+      for player in ["bob", "ann"] { _ = send(player, "fold\n") }
+      wait(11s)
+      _ = receive("ann")
+    }
+
+    expect send("ann", "start\n").contains("=== Round 1 of 4 ===")
+    bob_comes_and_goes(bobs_key, 1)
+    expect receive("ann") == bob_came_and_went
+  })
+}
+
+test "a player whose drop wasn't announced is still seen to leave" with scenarios {
+  with_options(["--rejoin-time", "2s"], () => {
+    (_, bobs_key) = start_in_den()
+    bob_comes_and_goes(bobs_key, 11)
+    _ = receive("ann")
+    close("bob")
+    wait(1s + 700ms)
+    expect receive("ann") == ""
+    wait(400ms)
+    ending = receive("ann")
+    expect ending.starts_with("bob has left.\n")
+    expect ending.ends_with("Game over: ann wins. Type start to play again.\n")
+  })
+}
+
+const too_busy = "That table is too busy. Try again in a few seconds.\n"
+
+fn zed_visits_den(times: Int) {
+  for _ in 0..times {
+    expect send("zed", "join zed den\nquit\n").contains("zed sits down.")
+    close("zed")
+  }
+}
+
+test "a table seats ten players in ten seconds, and nobody hears of the next" with scenarios {
+  with_server(() => {
+    key = key_in(send("ann", "join ann den\n"))
+    wait(11s)
+    zed_visits_den(10)
+    visit =
+      "zed sits down. At the table: ann, zed.\nType start when everyone's here.\nzed has left.\n"
+    expect receive("ann") == visit.repeat(10)
+    expect send_first("zed", "join zed den") == too_busy and receive("ann") == ""
+
+    expect send_first("cy", "join ann den") == "Somebody at that table has that name.\n"
+    expect send_first("dee", "join zed nook").starts_with("zed sits down.")
+    expect rejoin("ann2", key) == "Welcome back, ann.\n"
+    wait(11s)
+    expect send("zed", "join zed den\n").starts_with("zed sits down. At the table: ann, zed.\n")
+  })
+}
+
+test "rejoins and refused joins don't make a table busy, and an empty one forgets" with scenarios {
+  with_server(() => {
+    key = key_in(send("ann", "join ann den\n"))
+    for number in 0..10 { expect rejoin("ann{number}", key) == "Welcome back, ann.\n" }
+    expect send("cy", "join ann den\n".repeat(10)).count("has that name") == 10
+    zed_visits_den(9)
+    expect send("cy", "join cy den\n") == too_busy
+
+    _ = send("ann9", "quit\n")
+    expect send("cy", "join cy den\n").starts_with("cy sits down. At the table: cy.\n")
+    zed_visits_den(9)
+  })
+}
+
+test "of twenty who pass through a table at once, it seats ten at most" with scenarios {
+  with_server(() => {
+    _ = send("ann", "join ann den\n")
+    wait(11s)
+    replies =
+      simulate(only: [], () => tasks.map_index(20, i => send("p{i}", "join p{i} den\nquit\n")))
+    seated = replies.count(reply => reply.contains("sits down"))
+    expect 3 <= seated <= 10 and receive("ann").count("sits down") == seated
+    expect seated == 10 or replies.all(reply => not reply.contains(too_busy))
   })
 }
