@@ -258,3 +258,45 @@ test "history is what the table was told, with the guesses that one may know" (d
     }
   }
 }
+
+type Rival = Int where 1 <= it <= 3
+
+type Trip =
+  | join(Rival)
+  | quit(Rival)
+  | drop_and_return(Rival)
+  | take_over(Rival)
+  | join_and_start(Rival)
+
+fn Room.make_trip(edit self, trip: Trip, now: MonotonicTime) {
+  names: List<Name> = ["ann", "bob", "cy", "dee"]
+  match trip {
+    :join(rival) => @seat(names[rival]) catch _ {}
+    :quit(rival) if @names().has(names[rival]) => @leave(names[rival], now)
+    :drop_and_return(rival) if @names().has(names[rival]) and @has_game() => {
+      @hold_seat(names[rival], now + 2m)
+      @rejoin(key_of(names[rival]), 1, now)
+    }
+    :take_over(rival) => @rejoin(key_of(names[rival]), 1, now) catch _ {}
+    :join_and_start(rival) => {
+      @seat(names[rival]) catch _ { return }
+      @handle(names[rival], :start, now, 1)
+    }
+    :quit(_) | :drop_and_return(_) => {}
+  }
+}
+
+// No time passes, and ann reads nothing, so her rivals are as fast and she's as slow as can be.
+test "however often others come and go, the news of it runs dry before it cuts me off" (
+  trips: [Trip; 5],
+) {
+  var room = Room(30s), now = Clock.monotonic()
+  room.seat("ann")
+  for _ in 0..150 {
+    for trip in trips { room.make_trip(trip, now) }
+  }
+
+  expect not room.take_outbox("ann").is_last
+  for trip in trips { room.make_trip(trip, now) }
+  expect room.take_outbox("ann").text == ""
+}
