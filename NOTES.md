@@ -17,6 +17,7 @@
 11. A rival who's away costs me no more time than a silent one.
 12. `history` has each of the round's moves once, in the order that they were made, including any made while I was away.
 13. Asking for `history` costs me nothing and gains me no time. It doesn't clear my warning, and nobody else hears of it.
+14. However often others come and go, they can't flood me off the server.
 
 ## Other rules
 - No mark covers another. A square holds one mark at most, and the noise fills the squares that the picture leaves free.
@@ -29,6 +30,7 @@
 - A deal needn't stand up to someone who attacks its random numbers, so rule 4 is about what a player is told. The noise, the lenses and the pictures come from one 64-bit seed, by a generator that isn't cryptographic. Keys don't come from it.
 - A name, of a player or a table, is 1 to 16 letters or digits, and case is ignored.
 - `join` never enters a game that has started. Only `rejoin` does.
+- A table seats ten players at most in any ten seconds, and a seating stops counting exactly ten seconds later. Any other refusal of a `join` comes first. Rejoins and refused joins don't count, and a table that empties starts afresh.
 - Players move in the order that they sat down, and the opening turn goes round from one round to the next.
 - If the player who's due to open a round has left, the next one opens it. At a table of four the red, green or blue lens then goes to the empty seat, so nobody has it twice.
 - Lenses are dealt afresh each round, and shown to everyone when it ends. No picture comes twice in a game.
@@ -48,13 +50,14 @@
 ### Losing a connection, and coming back
 - Each player who sits down gets a new key of 12 letters or digits, which can't be worked out from other keys, names or boards. Case is ignored. They're told it on sitting down, and on the line above each round's heading. It works until they leave the table.
 - `join KEY`, a likely slip for `rejoin KEY`, is refused while that key holds a seat. It would show the key to a whole table, against rule 9.
-- During a game, which includes the breaks between rounds, a player whose connection ends in any way but `quit` is away, even if the server closed it. The others are told. With `quit`, or with no game on, the player leaves at once.
+- During a game, which includes the breaks between rounds, a player whose connection ends in any way but `quit` is away, even if the server closed it. With `quit`, or with no game on, the player leaves at once.
+- The others are told of each player's first ten drops in a game, and of their returns from those. At the eleventh they're told that the player keeps losing the connection, and then nothing of that player's drops or returns until the next game. The seat is still held, the key still works, and leaving is still announced.
 - A player who's away keeps their seat, total, lens, guesses, standing, warning and color setting, and is treated as silent: their turns run out, their warning counts though they can't see it, and they're dealt into the next round.
 - A player who has been away for `--rejoin-time` at a stretch leaves, as if they had typed `quit` then. If the game's deadline falls at about the same time, the earlier one counts first, and the game's on a tie.
 - Seats are held even if the whole table is away. Whoever is away when the game ends can still win, and leaves just after the result.
 - The server holds 1,000 seats at most for players who are away. Beyond that, a player who loses their connection leaves at once.
-- `rejoin KEY`, on a connection with no seat, takes the seat. The player is told the round (in a break, the one that has just ended) and the totals of those who haven't left, then what `look` shows, and then their warning, if they have one and are still in the round. Missed news isn't replayed. The others are told that the player is back.
-- The key also works while the old connection is open, with or without a game on. That connection is told so and closed. From then on nothing it sends counts, it hears no more, and its ending changes nothing. The others are told nothing.
+- `rejoin KEY`, on a connection with no seat, takes the seat. The player is told the round (in a break, the one that has just ended) and the totals of those who haven't left, then what `look` shows, and then their warning, if they have one and are still in the round. Missed news isn't replayed.
+- The key also works while the old connection is open, with or without a game on. That connection is told so and closed. From then on nothing it sends counts, it hears no more, and its ending changes nothing. The others are told nothing, and it doesn't count as a drop.
 - A mistyped key and an expired one get the same refusal. A seated player's `rejoin KEY` is refused whatever the key. As with `join`, a line with the wrong number of words gets advice, seated or not. Nobody else hears of a refusal.
 
 ### The round's moves

@@ -68,7 +68,8 @@ pub fn join(table: Name, player: Name) -> Place {
     var new_key = key.draw()
     while hall.table_by_key.has(new_key) { new_key = key.draw() }
     id = hall.next_connection()
-    hall.rooms.get_or_insert(table, Room(hall.turn_time)).join(player, new_key, id)
+    hall.rooms.get_or_insert(table, Room(hall.turn_time))
+      .join(player, new_key, id, Clock.monotonic())
 
     // Someone has typed join for rejoin, and the whole table would be told their key.
     if hall.table_by_key.has(player) { fail Refusal.name_is_key }

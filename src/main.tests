@@ -1309,3 +1309,18 @@ test "of twenty who pass through a table at once, it seats ten at most" with sce
     expect seated == 10 or replies.all(reply => not reply.contains(too_busy))
   })
 }
+
+// A board and an unveiling in color are the most that a visit can send.
+test "a stranger who starts and leaves game after game can't cut me off" with scenarios {
+  with_server(() => {
+    _ = send("ann", "join ann den\ncolor on\n")
+    wait(11s)
+    for _ in 0..50 {
+      _ = send("zed", "join zed den\nstart\nquit\n")
+      close("zed")
+    }
+
+    expect receive("ann").count("Game over: ann wins.") == 10
+    expect send("ann", "color off\n") == "Color is off.\n"
+  })
+}

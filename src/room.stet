@@ -12,6 +12,11 @@ import ./wording
 const max_outbox_size = 64 << 10  // A player who falls further behind than this is disconnected.
 const too_far_behind = "You fell too far behind. Goodbye.\n"
 
+// These limit the news of comings and goings, so that nobody can make a rival fall that far behind.
+const max_drops_told = 10  // for each player, in a game
+const max_seatings = 10    // in any `seating_window`
+const seating_window = 10s
+
 // If `is_last` is set, the player's connection ends once `text` has been sent.
 pub data Outbox { text: Text = "", is_last: Bool = false }
 
@@ -30,6 +35,7 @@ type Member {
   name: Name,
   key: Key,
   presence: Presence,
+  drops: Int = 0,  // how often they've lost their connection since a game last started
   style: Style = :plain,
   outbox: Outbox = Outbox {},
 }
@@ -40,9 +46,17 @@ fn Member.is_overdue(self, now: MonotonicTime) -> Bool {
   @presence is :away(until) and until <= now
 }
 
-pub type Room { turn_time: Duration, members: List<Member> = [], game: Game? = none }
+pub type Room {
+  turn_time: Duration,
+  members: List<Member> = [],
+  game: Game? = none,
+  seatings: List<MonotonicTime> = [],  // when players lately sat down, even if they've left since
+}
   claim @members.size <= max_players
   claim every method { @turn_time == old @turn_time }
+
+  // Only a player who sits down counts toward making a table too busy.
+  claim every method except [join, refusal_to_join] { @seatings == old @seatings }
 
   // A name finds just one outbox.
   claim every position, member in @members {
@@ -84,6 +98,7 @@ pub table Refusal | advice: Str {
   name_is_key     | "That's a key, so keep it to yourself. Type: rejoin KEY"
   table_full      | "That table is full. Try another: join NAME TABLE"
   table_busy      | "That table is in the middle of a game. Try another: join NAME TABLE"
+  too_many_joins  | "That table is too busy. Try again in a few seconds."
   no_seat_held    | "No seat is held for that key."
   too_few_players | "A game needs at least two players."
   already_started | "The game has already started."
@@ -115,9 +130,16 @@ pub fn Room.player_on(self, connection: ConnectionId) -> Name? {
   @members.first_where(member => member.presence == :connected(connection))?.name
 }
 
-pub fn Room.join(edit self, name: Name, key: Key, connection: ConnectionId) fails Refusal {
-  claim succeeds
-    == (old @game is none and (old @members).size < 4 and not (old self).names().has(name))
+pub fn Room.join(edit self, name: Name, key: Key, connection: ConnectionId, now: MonotonicTime)
+    fails Refusal {
+  spec has_place =
+    old @game is none and (old @members).size < 4 and not (old self).names().has(name)
+  spec in_last_ten_seconds = (old @seatings).filter(at => now < at + 10s)
+  claim succeeds == (has_place and in_last_ten_seconds.size < 10)
+  claim if succeeds { @seatings == in_last_ten_seconds + [now] }
+
+  // Any other refusal comes first.
+  claim if fails :too_many_joins { has_place }
   claim if fails { identical(self, old self) }
   claim if succeeds { @game is none and @names() == (old self).names() + [name] }
   claim if succeeds and wording.has_sat_down(name, @names()) returns line {
@@ -130,6 +152,9 @@ pub fn Room.join(edit self, name: Name, key: Key, connection: ConnectionId) fail
   if @game is not none { fail Refusal.table_busy }
   if @members.size >= max_players { fail Refusal.table_full }
   if @members.any(member => member.name == name) { fail Refusal.name_taken }
+  recent = @seatings.filter(at => now < at + seating_window)
+  if recent.size >= max_seatings { fail Refusal.too_many_joins }
+  @seatings = recent + [now]
   news = wording.has_sat_down(name, @names() + [name])
   @tell_everyone(news)
   @members.push(Member { name, key, presence: :connected(connection) })
@@ -143,9 +168,15 @@ pub fn Room.hold_seat(edit self, name: Str, until: MonotonicTime) {
   claim identical(@game, old @game) and @has_held_seat(old self, name, until)
 
   position = @position_of(name)
+  drops = @members[position].drops + 1
+  @members[position].drops = drops
   @members[position].presence = :away(until)
   @members[position].outbox = Outbox { is_last: true }  // It takes no news while they're away.
-  @tell_everyone(wording.is_away(name))
+  if drops <= max_drops_told {
+    @tell_everyone(wording.is_away(name))
+  } else if drops == max_drops_told + 1 {
+    @tell_everyone(wording.keeps_dropping(name))
+  }
 }
 
 // Gives a key's seat to a new connection. What the old one had yet to be sent is dropped.
@@ -165,7 +196,10 @@ pub fn Room.rejoin(edit self, key: Str, connection: ConnectionId, now: Monotonic
   position = @members.find_where(member => member.key == key) else fail Refusal.no_seat_held
   if @members[position].is_overdue(now) { fail Refusal.no_seat_held }
   name = @members[position].name
-  if @members[position].is_away() { @tell_everyone(wording.is_back(name)) }
+  if @members[position].is_away() and @members[position].drops <= max_drops_told {
+    @tell_everyone(wording.is_back(name))
+  }
+
   edit member = @members[position]
   member.presence = :connected(connection)
   member.outbox = Outbox {}
@@ -225,6 +259,7 @@ fn Room.start(edit self, now: MonotonicTime, seed: u64) {
 
   if @game is not none { fail Refusal.already_started }
   if @members.size < min_players { fail Refusal.too_few_players }
+  for edit member in @members { member.drops = 0 }
   @game = Game(@members.map(member => member.name), @turn_time, now, seed)
   @announce(:round_began)
 }

@@ -3,7 +3,9 @@ import ./gallery
 
 fn key_of(name: Str) -> Key { "key-of-{name}" }
 
-fn Room.seat(edit self, name: Name) { @join(name, key_of(name), connection: 0) }
+fn Room.seat(edit self, name: Name) {
+  @join(name, key_of(name), connection: 0, now: Clock.monotonic())
+}
 
 test "a player who never reads is cut off, and the others aren't" {
   var room = Room(30s)
@@ -299,4 +301,21 @@ test "however often others come and go, the news of it runs dry before it cuts m
   expect not room.take_outbox("ann").is_last
   for trip in trips { room.make_trip(trip, now) }
   expect room.take_outbox("ann").text == ""
+}
+
+type Milliseconds = Int where 0 <= it <= 2000
+
+// The model keeps the time of every seating. The last gaps come to just ten seconds.
+test "a table is too busy just when it has seated ten in ten seconds" (gaps: [Milliseconds; 40]) {
+  var room = Room(30s), now = Clock.monotonic(), seated = List<MonotonicTime>()
+  for gap in gaps[..].map(gap => 1ms * gap) + [10s] + List.filled(9, 0s) + [9999ms, 1ms] {
+    now += gap
+    if seated.size >= 10 and now - seated[seated.size - 10] < 10s {
+      expect room.join("zed", "key", 0, now) fails :too_many_joins
+    } else {
+      room.join("zed", "key", 0, now)
+      room.leave("zed", now)
+      seated.push(now)
+    }
+  }
 }

@@ -7,6 +7,7 @@ part of room
 // Whether two tables are the same in all that's public.
 spec fn Room.agrees_with(self, twin: Room) -> Bool {
   @turn_time == twin.turn_time
+    and @seatings == twin.seatings
     and agree(@members, twin.members)
     and (@game is none) == (twin.game is none)
     and if @game is some(game) and twin.game is some(twin_game) { game.agrees_with(twin_game) }
@@ -59,8 +60,14 @@ spec fn Room.gives_no_key_away(self, twin: Room, was: Room, twin_was: Room, view
   }
 }
 
-fn Room.refusal_to_join(edit self, name: Name, key: Key, connection: ConnectionId) -> Refusal? {
-  @join(name, key, connection) catch refusal { return refusal }
+fn Room.refusal_to_join(
+  edit self,
+  name: Name,
+  key: Key,
+  connection: ConnectionId,
+  now: MonotonicTime,
+) -> Refusal? {
+  @join(name, key, connection, now) catch refusal { return refusal }
   none
 }
 
@@ -93,13 +100,15 @@ pub fn joining_keeps_secrets(
   key: Key,
   twin_key: Key,
   connection: ConnectionId,
+  now: MonotonicTime,
 ) -> Bool fails nothing {
   proved require room.agrees_with(twin), room.tells_same(twin, viewer)
   proved require name != viewer or key == twin_key
   claim result and room.agrees_with(twin) and room.tells_same(twin, viewer)
 
   prove room.names() == twin.names()
-  room.refusal_to_join(name, key, connection) == twin.refusal_to_join(name, twin_key, connection)
+  room.refusal_to_join(name, key, connection, now)
+    == twin.refusal_to_join(name, twin_key, connection, now)
 }
 
 pub fn ticking_keeps_secrets(edit room: Room, edit twin: Room, viewer: Str, now: MonotonicTime)
@@ -383,7 +392,16 @@ proof fn starting(
 
   deal_keeps_secrets(was.members.map(member => member.name), was.turn_time, now, seed, twin_seed)
   if was.deal(now, seed) is some(game) and twin_was.deal(now, twin_seed) is some(twin_game) {
-    announcing(was, twin_was, room, twin, viewer, game, twin_game, :round_began)
+    announcing(
+      was.with_no_drops(),
+      twin_was.with_no_drops(),
+      room,
+      twin,
+      viewer,
+      game,
+      twin_game,
+      :round_began,
+    )
   }
 }
 
@@ -410,6 +428,7 @@ proof fn announcing(
   prove every position, member in room.members {
     member.name == twin.members[position].name
       and member.presence == twin.members[position].presence
+      and member.drops == twin.members[position].drops
   }
 
   prove room.agrees_with(twin)
@@ -457,6 +476,7 @@ proof fn departing(
   prove every position, member in room.members {
     member.name == twin.members[position].name
       and member.presence == twin.members[position].presence
+      and member.drops == twin.members[position].drops
   }
 
   prove room.agrees_with(twin)
@@ -539,7 +559,7 @@ proof fn giving_back(
   require was.agrees_with(twin_was), was.tells_same(twin_was, viewer)
   require identical(room.game, was.game),
     identical(twin.game, twin_was.game),
-    room.turn_time == twin.turn_time
+    room.is_same_but_for_members_and_game(twin)
   require room.has_given_back(was, position, connection),
     twin.has_given_back(twin_was, position, connection)
 
@@ -593,7 +613,9 @@ proof fn seeing_off(
 
 spec fn agree(members: [Member], others: [Member]) -> Bool {
   members.size == others.size and every at, member in members {
-    member.name == others[at].name and member.presence == others[at].presence
+    member.name == others[at].name
+      and member.presence == others[at].presence
+      and member.drops == others[at].drops
   }
 }
 

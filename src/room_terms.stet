@@ -2,7 +2,11 @@
 part of room
 
 spec fn Member.is_same_but_for_outbox(self, was: Member) -> Bool {
-  @name == was.name and @key == was.key and @presence == was.presence and @style == was.style
+  @name == was.name
+    and @key == was.key
+    and @presence == was.presence
+    and @drops == was.drops
+    and @style == was.style
 }
 
 // Whether this is the member `was`, told this line and nothing else.
@@ -30,6 +34,10 @@ spec fn Member.was_told_both(self, was: Member, first: Str, second: Str) -> Bool
     }
 }
 
+spec fn Room.is_same_but_for_members_and_game(self, was: Room) -> Bool {
+  @turn_time == was.turn_time and @seatings == was.seatings
+}
+
 // Whether nothing has changed since `was`, but for the named player's outbox or style.
 spec fn Room.is_same_but_for(self, name: Str, was: Room) -> Bool {
   identical(@game, was.game)
@@ -41,7 +49,7 @@ spec fn Room.is_same_but_for(self, name: Str, was: Room) -> Bool {
 
 // Whether the named player has been told this line since `was`, and nothing else has changed.
 spec fn Room.has_told(self, was: Room, name: Str, line: Str) -> Bool {
-  @turn_time == was.turn_time
+  @is_same_but_for_members_and_game(was)
     and identical(@game, was.game)
     and @members.size == was.members.size
     and every position, member in was.members {
@@ -54,14 +62,14 @@ spec fn Room.has_told(self, was: Room, name: Str, line: Str) -> Bool {
 }
 
 spec fn Room.has_told_everyone(self, was: Room, line: Str) -> Bool {
-  @turn_time == was.turn_time
+  @is_same_but_for_members_and_game(was)
     and identical(@game, was.game)
     and @members.size == was.members.size
     and every position, member in was.members { @members[position].was_told(member, line) }
 }
 
 spec fn Room.has_restyled(self, was: Room, name: Str, style: Style) -> Bool {
-  @turn_time == was.turn_time
+  @is_same_but_for_members_and_game(was)
     and @is_same_but_for(name, was)
     and every position, member in was.members {
       if member.name == name {
@@ -130,7 +138,7 @@ spec fn Room.stayers(self, game: Game) -> [Member] {
 
 // Whether the table has gone on from `was` to this game, or has none if that's over.
 spec fn Room.has_moved_on(self, was: Room, game: Game) -> Bool {
-  @turn_time == was.turn_time
+  @is_same_but_for_members_and_game(was)
     and @members.size == was.stayers(game).size
     and if game.stage() is :over { @game is none } else { identical(@game, game) }
 }
@@ -202,10 +210,15 @@ spec fn Room.has_announced_departure(
 }
 
 // Whether the table has been dealt the game that this seed gives, and everyone has been shown it.
+// Drops in earlier games no longer count.
 spec fn Room.has_started(self, was: Room, now: MonotonicTime, seed: u64) -> Bool {
   was.deal(now, seed) returns _
     and was.deal(now, seed) is some(game)
-    and @has_announced(was, game, :round_began)
+    and @has_announced(was.with_no_drops(), game, :round_began)
+}
+
+fn Room.with_no_drops(self) -> Room {
+  Room { ..self, members: @members.map(member => Member { ..member, drops: 0 }) }
 }
 
 fn Room.deal(self, now: MonotonicTime, seed: u64) -> Game? {
@@ -213,23 +226,33 @@ fn Room.deal(self, now: MonotonicTime, seed: u64) -> Game? {
   Game(@members.map(member => member.name), @turn_time, now, seed)
 }
 
-// Whether the named player is away since `was`, with nothing to be sent, and the rest have been
-// told.
+// Whether the named player is away since `was`, with nothing to be sent. The rest have been told
+// of each of their first ten drops, once more at the eleventh, and nothing after that.
 spec fn Room.has_held_seat(self, was: Room, name: Str, until: MonotonicTime) -> Bool {
+  position = was.members.find_where(member => member.name == name) else return false
+  gone = was.members[position]
   @members.size == was.members.size
-    and wording.is_away(name) returns _
-    and every position, member in was.members {
-      if member.name == name {
-        @members[position]
-          == Member { ..member, presence: :away(until), outbox: Outbox { is_last: true } }
-      } else {
-        @members[position].was_told(member, wording.is_away(name))
+    and @members[position].drops == gone.drops + 1
+    and @members[position] == Member {
+      ..gone,
+      presence: :away(until),
+      drops: @members[position].drops,
+      outbox: Outbox { is_last: true },
+    }
+    and every at, member in was.members {
+      if at != position and gone.drops < 10 {
+        wording.is_away(name) returns _ and @members[at].was_told(member, wording.is_away(name))
+      } else if at != position and gone.drops == 10 {
+        wording.keeps_dropping(name) returns _
+          and @members[at].was_told(member, wording.keeps_dropping(name))
+      } else if at != position {
+        @members[at] == member
       }
     }
 }
 
 // Whether this connection now has that seat, and is to be sent its greeting and nothing older. The
-// rest have been told only if its player was away.
+// rest have been told only if its player was away, after one of their first ten drops.
 spec fn Room.has_given_back(self, was: Room, position: Size, connection: ConnectionId) -> Bool {
   back = was.members.get(position) else return false
   @members.size == was.members.size
@@ -239,7 +262,7 @@ spec fn Room.has_given_back(self, was: Room, position: Size, connection: Connect
       wording.welcome_back(was.game, back.name, back.style),
     )
     and every at, member in was.members {
-      if at != position and back.is_away() {
+      if at != position and back.is_away() and back.drops <= 10 {
         wording.is_back(back.name) returns _
           and @members[at].was_told(member, wording.is_back(back.name))
       } else if at != position {

@@ -32,6 +32,10 @@ pub fn how_to_rejoin(key: Key) -> Text { "If you lose your connection, type: rej
 
 pub fn is_away(name: Str) -> Text { "{name} has lost the connection." }
 
+pub fn keeps_dropping(name: Str) -> Text {
+  "{name} keeps losing the connection. You won't be told again in this game."
+}
+
 pub fn is_back(name: Str) -> Text { "{name} is back." }
 
 pub fn has_left(name: Str) -> Text { "{name} has left." }
