@@ -1,5 +1,6 @@
 // These tests run the real main on a simulated network and clock, so a wait takes no time and a
 // race can be repeated.
+import net
 import tasks
 import server/scenarios { checkpoint, close, send_sigterm, wait, write_bytes }
 import ./gallery
@@ -1322,5 +1323,62 @@ test "a stranger who starts and leaves game after game can't cut me off" with sc
 
     expect receive("ann").count("Game over: ann wins.") == 10
     expect send("ann", "color off\n") == "Color is off.\n"
+  })
+}
+
+// The named connections all come from one address, so these come from other machines.
+fn connect_from(machine: Str) -> net.Conn {
+  client = scenarios.host(machine).run_function(() => {
+    net.connect(net.any_host(scenarios.main_host().address()), scenarios.port)
+  })
+
+  expect hear(client).starts_with("THROUGH COLORED PANES\n")
+  client
+}
+
+fn hear(client: net.Conn) -> Text {
+  wait(10ms)
+  (client.next() else panic("the connection closed")).utf8_lossy()
+}
+
+fn say(client: net.Conn, line: Str) -> Text {
+  client.add("{line}\n".bytes)
+  hear(client)
+}
+
+// Starts a game of four on one machine. Returns their connections, with nothing unread, and a key.
+fn start_from(machine: Str, table: Str) -> (List<net.Conn>, Text) {
+  clients = four.map(_ => connect_from(machine))
+  for seat, client in clients { _ = say(client, "join {four[seat]} {table}") }
+  key = key_in(say(clients[0], "start"))
+  for client in clients[1..] { _ = hear(client) }
+  (clients, key)
+}
+
+// Closes the last of a game's connections, and returns the first line that the opener is told.
+fn drop_last(edit clients: List<net.Conn>) -> Text {
+  _ = clients.pop()
+  hear(clients[0]).cut('\n').0
+}
+
+test "one address has 100 seats held at most, and others' are still held" with scenarios {
+  scenarios.run(main, settings: ["--listen", "0.0.0.0:8090"], () => {
+    (key, _) = start_in_den()
+    abandoned_keys = List.filled_by(25, number => start_from("far", "held{number}").1)
+    var nook = start_from("far", "nook").0
+    expect drop_last(edit nook) == "dee has left."
+
+    close("ann")
+    expect receive("bob") == ann_is_away
+    expect rejoin("ann", key).starts_with(back_in_round_1)
+
+    // A key works from any address, and its seat then stops counting.
+    expect rejoin("traveler", abandoned_keys[0]).starts_with("Welcome back, ann.")
+    expect drop_last(edit nook) == "cy has lost the connection."
+    expect drop_last(edit nook) == "bob has left."
+
+    // It's the connection that was lost that counts, and not the one that first sat down.
+    close("traveler")
+    expect rejoin("traveler", abandoned_keys[0]).starts_with("Welcome back, ann.")
   })
 }
