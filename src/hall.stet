@@ -5,7 +5,7 @@ import shared_state { SharedState, Table, Tx, Visitor }
 import tasks
 import ./command { Name, Request }
 import ./key { Key }
-import ./room { ConnectionId, Outbox, Refusal, Room }
+import ./room { Address, ConnectionId, Outbox, Refusal, Room }
 
 const output_added = tasks.Notify.new()
 const tick_interval = 250ms
@@ -60,10 +60,10 @@ fn Hall.player_on(self, table: Str, connection: ConnectionId) -> Name? {
 
 // A connection's hold on a seat, which is let go however that connection ends. It doesn't name
 // the player, since another connection may take the seat at any time, so each use looks them up.
-pub unique type Place { table: Text, connection: ConnectionId }
+pub unique type Place { table: Text, connection: ConnectionId, address: Address }
   cleanup disconnect(table, connection)
 
-pub fn join(table: Name, player: Name) -> Place {
+pub fn join(table: Name, player: Name, address: Address) -> Place {
   connection = shared_state.change(Shared, (hall, tx) => {
     var new_key = key.draw()
     while hall.table_by_key.has(new_key) { new_key = key.draw() }
@@ -78,10 +78,10 @@ pub fn join(table: Name, player: Name) -> Place {
     id
   })
 
-  Place { table, connection }
+  Place { table, connection, address }
 }
 
-pub fn rejoin(given_key: Str) -> Place {
+pub fn rejoin(given_key: Str, address: Address) -> Place {
   (table, connection) = shared_state.change(Shared, (hall, tx) => {
     found: Text = hall.table_by_key.get(given_key) else fail Refusal.no_seat_held
     id = hall.next_connection()
@@ -89,7 +89,7 @@ pub fn rejoin(given_key: Str) -> Place {
     (found, id)
   })
 
-  Place { table, connection }
+  Place { table, connection, address }
 }
 
 // This does nothing if the player has quit, or has moved to another connection.

@@ -1,7 +1,11 @@
+fn address(number: Int) -> Address { some(:v4(u32(number))) }
+
+const home = address(0)
+
 test "a connection whose seat was taken can't act, hear or leave" with Shared = new(45s, 2m) {
-  first = join("den", "ann")
-  bob = join("den", "bob")
-  second = rejoin(key_at("den", 0))
+  first = join("den", "ann", home)
+  bob = join("den", "bob", home)
+  second = rejoin(key_at("den", 0), home)
   bob.ask(:start)
   _ = bob.take_outbox()
   _ = second.take_outbox()
@@ -15,11 +19,11 @@ test "a connection whose seat was taken can't act, hear or leave" with Shared = 
 }
 
 test "nor does it get the seat of a later player with the same name" with Shared = new(45s, 2m) {
-  first = join("den", "ann")
-  _ = rejoin(key_at("den", 0)).quit()
+  first = join("den", "ann", home)
+  _ = rejoin(key_at("den", 0), home).quit()
   expect first.take_outbox().text == seat_taken and not first.is_in_game()
 
-  namesake = join("den", "ann")
+  namesake = join("den", "ann", home)
   expect first.take_outbox().text == seat_taken
   _ = take first
   expect namesake.take_outbox().text.starts_with("ann sits down.")
@@ -30,9 +34,9 @@ fn key_at(table: Str, position: Int) -> Key {
 }
 
 // Ann starts a game at this table and loses her connection. Returns the first line that bob hears.
-fn drop_out_of_game(table: Name) -> Text {
-  bob = join(table, "bob")
-  ann = join(table, "ann")
+fn drop_out_of_game(table: Name, from: Address = home) -> Text {
+  bob = join(table, "bob", home)
+  ann = join(table, "ann", from)
   ann.ask(:start)
   _ = bob.take_outbox()
   _ = take ann
@@ -43,14 +47,14 @@ fn drop_out_of_game(table: Name) -> Text {
 
 test "1,000 seats are held, and each that's given up makes room" with Shared = new(45s, 2m) {
   for number in 0..250 {
-    places = [Name("ann"), "bob", "cy", "dee"].map(name => join("den{number}", name))
+    places = [Name("ann"), "bob", "cy", "dee"].map(name => join("den{number}", name, home))
     places[0].ask(:start)
   }
 
   expect drop_out_of_game("full") == "ann has left."
 
   // This makes room for one, and so does the end of each game that follows.
-  back = rejoin(key_at("den0", 0))
+  back = rejoin(key_at("den0", 0), home)
   for _ in 0..2 {
     expect drop_out_of_game("spare") == "ann has lost the connection."
   }
@@ -62,4 +66,46 @@ test "1,000 seats are held, and each that's given up makes room" with Shared = n
   expect shared_state.read(Shared, hall => {
     hall.held_seats == 0 and hall.rooms.is_empty() and hall.table_by_key.is_empty()
   })
+}
+
+type Stranger = Int where 1 <= it <= 2
+type Games = Int where 0 <= it <= 30
+type Seconds = Int where 0 <= it <= 130
+
+type Step =
+  | abandon_games(Stranger, Games)
+  | rejoin_and_drop(Stranger, nth_held: Size)
+  | rejoin_and_quit(Stranger, nth_held: Size)
+  | wait(Seconds)
+
+// The model is the address from which each key's player last dropped, while that key works.
+test "whether my seat is held depends only on how many my own address has" (steps: [Step; 5])
+    with Shared = new(45s, 2m) {
+  var lost = Map<Key, Stranger>()
+  for number, step in [Step.abandon_games(1, 25)] + steps[..] {
+    match step {
+      :abandon_games(stranger, games) => for game in 0..games {
+        table: Name = "den{number}x{game}"
+        places = [Name("ann"), "bob", "cy", "dee"].map(name => join(table, name, address(stranger)))
+        places[0].ask(:start)
+        for position in 0..4 { lost[key_at(table, position)] = stranger }
+      }
+      :rejoin_and_drop(stranger, nth) | :rejoin_and_quit(stranger, nth) => {
+        if lost.is_empty() { continue }
+        held_key = lost.keys()[nth % lost.size]
+        place = rejoin(held_key, address(stranger))
+        if step is :rejoin_and_quit(_, _) { _ = place.quit() }
+        lost[held_key] = stranger
+      }
+      :wait(seconds) => _ = tasks.within(1s * seconds, keep_time)
+    }
+
+    lost.retain((held_key, _) => shared_state.read(Shared, hall => hall.table_by_key.has(held_key)))
+    for from in 0..=2 {
+      held = lost.count((_, stranger) => stranger == from)
+      expect held <= 100
+      expect drop_out_of_game("mine", address(from))
+        == if held < 100 { "ann has lost the connection." } else { "ann has left." }
+    }
+  }
 }

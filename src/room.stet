@@ -1,6 +1,7 @@
 // The players at one table, their game, and what each of them has yet to be sent.
 part room_terms, secrecy, room_secrecy
 
+import addr
 import ./command { Name, Request }
 import ./game { Event, Game, Move }
 import ./key { Key }
@@ -28,6 +29,9 @@ fn Outbox.add_line(edit self, line: Str) {
 
 // No two connections ever have the same one.
 pub type ConnectionId = Int
+
+// Where a connection comes from. Those whose address isn't known count as coming from one.
+pub type Address = addr.Addr?
 
 type Presence = connected(ConnectionId) | away(until: MonotonicTime)
 

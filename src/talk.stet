@@ -29,18 +29,19 @@ pub fn handle_connection(edit connection: Connection, turn_time: Duration) {
 // Returns none if the player quits without sitting down. People make typing mistakes, so a bad
 // line doesn't end the connection.
 fn find_place(edit connection: Connection) -> Place? {
+  address = connection.address()  // It can't be asked for once the connection is lost.
   loop {
     connection.mark_idle()
     line = connection.read_line(max_line_size)
     reply: Text = match command.parse(line) {
       :join(player, table) => {
-        return hall.join(table, player) catch refusal {
+        return hall.join(table, player, address) catch refusal {
           connection.send("{refusal.advice}\n")
           continue
         }
       }
       :rejoin(key) => {
-        return hall.rejoin(key) catch refusal {
+        return hall.rejoin(key, address) catch refusal {
           connection.send("{refusal.advice}\n")
           continue
         }
