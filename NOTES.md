@@ -1,6 +1,7 @@
 # Notes
 
 ## Open questions about the spec
+- **Should neighboring IPv6 addresses share their 100 held seats?** Each address is counted by itself, as the limit is worded. One IPv6 customer usually has many, and ten are enough to fill the server's 1,000. Counting a whole network as one would stop that, but would let a neighbor's address keep my seat from being held, against rule 15.
 - **Should `history` name a rival's guesses while the round is on?** Its ticket gives every guess with the picture's name, and wants people to see which pictures have been tried. But that breaks rule 4, which the ticket doesn't mention: once one player had named the picture, the rest could read the answer and score. So rule 4 is kept, and a rival's guesses are named only when the round is over. All seven of the ticket's cases hold. To share wrong guesses sooner, rule 4 would have to change.
 
 ## Rules that must always hold
@@ -18,6 +19,7 @@
 12. `history` has each of the round's moves once, in the order that they were made, including any made while I was away.
 13. Asking for `history` costs me nothing and gains me no time. It doesn't clear my warning, and nobody else hears of it.
 14. However often others come and go, they can't flood me off the server.
+15. No other address can, by itself, keep my seat from being held.
 
 ## Other rules
 - No mark covers another. A square holds one mark at most, and the noise fills the squares that the picture leaves free.
@@ -55,7 +57,7 @@
 - A player who's away keeps their seat, total, lens, guesses, standing, warning and color setting, and is treated as silent: their turns run out, their warning counts though they can't see it, and they're dealt into the next round.
 - A player who has been away for `--rejoin-time` at a stretch leaves, as if they had typed `quit` then. If the game's deadline falls at about the same time, the earlier one counts first, and the game's on a tie.
 - Seats are held even if the whole table is away. Whoever is away when the game ends can still win, and leaves just after the result.
-- The server holds 1,000 seats at most for players who are away. Beyond that, a player who loses their connection leaves at once.
+- The server holds 1,000 seats at most for players who are away, and 100 at most for one address, going by the connection that was lost. Beyond either, a player who loses their connection leaves at once. A seat stops counting once it's taken back or let go, and a key works from any address.
 - `rejoin KEY`, on a connection with no seat, takes the seat. The player is told the round (in a break, the one that has just ended) and the totals of those who haven't left, then what `look` shows, and then their warning, if they have one and are still in the round. Missed news isn't replayed.
 - The key also works while the old connection is open, with or without a game on. That connection is told so and closed. From then on nothing it sends counts, it hears no more, and its ending changes nothing. The others are told nothing, and it doesn't count as a drop.
 - A mistyped key and an expired one get the same refusal. A seated player's `rejoin KEY` is refused whatever the key. As with `join`, a line with the wrong number of words gets advice, seated or not. Nobody else hears of a refusal.

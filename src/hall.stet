@@ -10,6 +10,7 @@ import ./room { Address, ConnectionId, Outbox, Refusal, Room }
 const output_added = tasks.Notify.new()
 const tick_interval = 250ms
 const max_held_seats = 1000
+const max_held_seats_per_address = 100
 const seat_taken = "Your seat was taken by a new connection. Goodbye.\n"
 
 pub shared port Shared = SharedState<Hall>
@@ -19,13 +20,15 @@ pub type Hall {
   rejoin_time: Duration,
   rooms: Table<Text, Room> = Table(),
   table_by_key: Table<Key, Text> = Table(),
-  held_seats: Int = 0,  // for players who are away, at all the tables
+  held_seats: Int = 0,                             // for players who are away, at all the tables
+  held_by_address: Table<Address, Int> = Table(),  // the same seats, with no row for 0
   last_connection: ConnectionId = 0,
 }
 
 fn Hall.visit_tables(edit self, edit visitor: Visitor) {
   @rooms.visit(edit visitor)
   @table_by_key.visit(edit visitor)
+  @held_by_address.visit(edit visitor)
 }
 
 pub fn new(turn_time: Duration, rejoin_time: Duration) -> SharedState<Hall> {
@@ -33,20 +36,30 @@ pub fn new(turn_time: Duration, rejoin_time: Duration) -> SharedState<Hall> {
 }
 
 // Any change in which a player may drop, come back or leave is made through this, so that a key
-// ends with its seat, a table ends with its players, and the count of held seats stays true.
+// ends with its seat, a table ends with its players, and the counts of held seats stay true.
 fn Hall.change_room<E>(edit self, edit tx: Tx, table: Str, change: fn(edit Room) fails E) fails E {
   edit room = @rooms.at_to_edit(table)
   keys = room.keys()
   held_before = room.held_seats()
   change(edit room)
-  @held_seats += room.held_seats() - held_before
+  held_after = room.held_seats()
   for key in keys {
     if not room.has_key(key) { @table_by_key.remove(key) }
   }
 
   if room.is_empty() { @rooms.remove(table) }
+  for address in held_before { @count_held_seat(address, -1) }
+  for address in held_after { @count_held_seat(address, 1) }
   tx.wake_all(output_at(table))
 }
+
+fn Hall.count_held_seat(edit self, address: Address, change: Int) {
+  @held_seats += change
+  count = @seats_held_for(address) + change
+  if count == 0 { @held_by_address.remove(address) } else { @held_by_address.put(address, count) }
+}
+
+fn Hall.seats_held_for(self, address: Address) -> Int { @held_by_address.get(address) else 0 }
 
 fn Hall.next_connection(edit self) -> ConnectionId {
   @last_connection += 1
@@ -61,7 +74,7 @@ fn Hall.player_on(self, table: Str, connection: ConnectionId) -> Name? {
 // A connection's hold on a seat, which is let go however that connection ends. It doesn't name
 // the player, since another connection may take the seat at any time, so each use looks them up.
 pub unique type Place { table: Text, connection: ConnectionId, address: Address }
-  cleanup disconnect(table, connection)
+  cleanup disconnect(table, connection, address)
 
 pub fn join(table: Name, player: Name, address: Address) -> Place {
   connection = shared_state.change(Shared, (hall, tx) => {
@@ -93,15 +106,16 @@ pub fn rejoin(given_key: Str, address: Address) -> Place {
 }
 
 // This does nothing if the player has quit, or has moved to another connection.
-fn disconnect(table: Str, connection: ConnectionId) {
+fn disconnect(table: Str, connection: ConnectionId, address: Address) {
   shared_state.change(Shared, (hall, tx) => {
     player = hall.player_on(table, connection) else return
     now = Clock.monotonic()
     until = now + hall.rejoin_time
-    can_hold = hall.held_seats < max_held_seats
+    can_hold =
+      hall.held_seats < max_held_seats and hall.seats_held_for(address) < max_held_seats_per_address
     hall.change_room(edit tx, table, room => {
       if room.has_game() and can_hold {
-        room.hold_seat(player, until)
+        room.hold_seat(player, until, address)
       } else {
         room.leave(player, now)
       }

@@ -47,7 +47,9 @@ fn drop_out_of_game(table: Name, from: Address = home) -> Text {
 
 test "1,000 seats are held, and each that's given up makes room" with Shared = new(45s, 2m) {
   for number in 0..250 {
-    places = [Name("ann"), "bob", "cy", "dee"].map(name => join("den{number}", name, home))
+    places = [Name("ann"), "bob", "cy", "dee"].map(
+      name => join("den{number}", name, address(1 + number / 25))
+    )
     places[0].ask(:start)
   }
 
@@ -64,7 +66,10 @@ test "1,000 seats are held, and each that's given up makes room" with Shared = n
 
   _ = tasks.within(2m + 1s, keep_time)
   expect shared_state.read(Shared, hall => {
-    hall.held_seats == 0 and hall.rooms.is_empty() and hall.table_by_key.is_empty()
+    hall.held_seats == 0
+      and hall.held_by_address.is_empty()
+      and hall.rooms.is_empty()
+      and hall.table_by_key.is_empty()
   })
 }
 

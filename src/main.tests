@@ -1377,7 +1377,7 @@ test "one address has 100 seats held at most, and others' are still held" with s
     expect drop_last(edit nook) == "cy has lost the connection."
     expect drop_last(edit nook) == "bob has left."
 
-    // It's the connection that was lost that counts, and not the one that first sat down.
+    // The connection that was lost is the one that counts, and not the one that first sat down.
     close("traveler")
     expect rejoin("traveler", abandoned_keys[0]).starts_with("Welcome back, ann.")
   })

@@ -33,7 +33,7 @@ pub type ConnectionId = Int
 // Where a connection comes from. Those whose address isn't known count as coming from one.
 pub type Address = addr.Addr?
 
-type Presence = connected(ConnectionId) | away(until: MonotonicTime)
+type Presence = connected(ConnectionId) | away(until: MonotonicTime, lost_from: Address)
 
 type Member {
   name: Name,
@@ -44,10 +44,10 @@ type Member {
   outbox: Outbox = Outbox {},
 }
 
-fn Member.is_away(self) -> Bool { @presence is :away(_) }
+fn Member.is_away(self) -> Bool { @presence is :away(_, _) }
 
 fn Member.is_overdue(self, now: MonotonicTime) -> Bool {
-  @presence is :away(until) and until <= now
+  @presence is :away(until, _) and until <= now
 }
 
 pub type Room {
@@ -119,7 +119,14 @@ pub fn Room.keys(self) -> List<Key> { @members.map(member => member.key) }
 
 pub fn Room.has_key(self, key: Str) -> Bool { @members.any(member => member.key == key) }
 
-pub fn Room.held_seats(self) -> Int { @members.count(member => member.is_away()) }
+// For each seat that's held, the address of the connection that was lost.
+pub fn Room.held_seats(self) -> List<Address> {
+  @members.filter_map(member => if member.presence is :away(_, address) {
+    some(address)
+  } else {
+    none
+  })
+}
 
 // The name of the player whose seat this connection has, if it still has one.
 pub fn Room.player_on(self, connection: ConnectionId) -> Name? {
@@ -167,14 +174,14 @@ pub fn Room.join(edit self, name: Name, key: Key, connection: ConnectionId, now:
 
 // Keeps the seat of a player who has lost their connection. The game isn't told, so it treats them
 // as it would a silent player.
-pub fn Room.hold_seat(edit self, name: Str, until: MonotonicTime) {
+pub fn Room.hold_seat(edit self, name: Str, until: MonotonicTime, address: Address) {
   require @has_game()
-  claim identical(@game, old @game) and @has_held_seat(old self, name, until)
+  claim identical(@game, old @game) and @has_held_seat(old self, name, until, address)
 
   position = @position_of(name)
   drops = @members[position].drops + 1
   @members[position].drops = drops
-  @members[position].presence = :away(until)
+  @members[position].presence = :away(until, address)
   @members[position].outbox = Outbox { is_last: true }  // It takes no news while they're away.
   if drops <= max_drops_told {
     @tell_everyone(wording.is_away(name))
@@ -191,7 +198,7 @@ pub fn Room.rejoin(edit self, key: Str, connection: ConnectionId, now: Monotonic
 
   // A key gives just its own seat, and always does while that's held.
   claim if (old self).keys().find(key) is some(position) {
-    succeeds == not ((old @members)[position].presence is :away(until) and until <= now)
+    succeeds == not ((old @members)[position].presence is :away(until, _) and until <= now)
       and if succeeds { @has_given_back(old self, position, connection) }
   } else {
     fails
@@ -348,7 +355,7 @@ fn Room.next_to_leave(self, now: MonotonicTime) -> Name? {
 
   game = try @game
   holds = @members.filter_map(member => {
-    if member.presence is :away(until) { (member.name, until) } else { none }
+    if member.presence is :away(until, _) { (member.name, until) } else { none }
   })
 
   (name, until) = try holds.min_by(hold => hold.1)

@@ -96,8 +96,8 @@ fn news_after_holds(ann_held: Duration, bob_held: Duration) -> List<Text> {
   var room = Room(30s), start = Clock.monotonic()
   for name in [Name("ann"), "bob", "cy", "dee"] { room.seat(name) }
   room.handle("ann", :start, start, 1)
-  room.hold_seat("ann", start + ann_held)
-  room.hold_seat("bob", start + bob_held)
+  room.hold_seat("ann", start + ann_held, address: none)
+  room.hold_seat("bob", start + bob_held, address: none)
   _ = room.take_outbox("cy")
   while room.is_due(start + 31s) { room.tick(start + 31s) }
   room.take_outbox("cy").text
@@ -117,7 +117,7 @@ test "a key expires on time, even before the clock is checked" {
   var room = Room(30s), until = Clock.monotonic() + 2s
   for name in [Name("ann"), "bob"] { room.seat(name) }
   room.handle("ann", :start, Clock.monotonic(), 1)
-  room.hold_seat("ann", until)
+  room.hold_seat("ann", until, address: none)
   expect room.rejoin(key_of("ann"), 1, until) fails :no_seat_held
   expect room.rejoin(key_of("ann"), 1, until - 1ms) succeeds
 }
@@ -137,7 +137,7 @@ test "dropping and coming back is the same as sitting silent" (happenings: List<
     here = List.filled_by(4, seat => silent.names().has(names[seat]) and seconds_away[seat] is none)
     match happening {
       :drop(seat) if here[seat] => {
-        room.hold_seat(names[seat], now + 1m)
+        room.hold_seat(names[seat], now + 1m, address: none)
         seconds_away[seat] = 0
       }
       :come_back(seat) if silent.names().has(names[seat]) => {
@@ -276,7 +276,7 @@ fn Room.make_trip(edit self, trip: Trip, now: MonotonicTime) {
     :join(rival) => @seat(names[rival]) catch _ {}
     :quit(rival) if @names().has(names[rival]) => @leave(names[rival], now)
     :drop_and_return(rival) if @names().has(names[rival]) and @has_game() => {
-      @hold_seat(names[rival], now + 2m)
+      @hold_seat(names[rival], now + 2m, address: none)
       @rejoin(key_of(names[rival]), 1, now)
     }
     :take_over(rival) => @rejoin(key_of(names[rival]), 1, now) catch _ {}

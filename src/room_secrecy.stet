@@ -159,12 +159,13 @@ pub fn holding_keeps_secrets(
   viewer: Str,
   name: Name,
   until: MonotonicTime,
+  address: Address,
 ) fails nothing {
   proved require room.agrees_with(twin), room.tells_same(twin, viewer), room.has_game()
   claim room.agrees_with(twin) and room.tells_same(twin, viewer)
 
-  room.hold_seat(name, until)
-  twin.hold_seat(name, until)
+  room.hold_seat(name, until, address)
+  twin.hold_seat(name, until, address)
 }
 
 // The two keys are those of the same seat, or of none.

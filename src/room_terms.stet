@@ -228,14 +228,20 @@ fn Room.deal(self, now: MonotonicTime, seed: u64) -> Game? {
 
 // Whether the named player is away since `was`, with nothing to be sent. The rest have been told
 // of each of their first ten drops, once more at the eleventh, and nothing after that.
-spec fn Room.has_held_seat(self, was: Room, name: Str, until: MonotonicTime) -> Bool {
+spec fn Room.has_held_seat(
+  self,
+  was: Room,
+  name: Str,
+  until: MonotonicTime,
+  address: Address,
+) -> Bool {
   position = was.members.find_where(member => member.name == name) else return false
   gone = was.members[position]
   @members.size == was.members.size
     and @members[position].drops == gone.drops + 1
     and @members[position] == Member {
       ..gone,
-      presence: :away(until),
+      presence: :away(until, address),
       drops: @members[position].drops,
       outbox: Outbox { is_last: true },
     }
@@ -291,7 +297,7 @@ spec fn Room.has_seen_off(self, was: Room, name: Str, now: MonotonicTime) -> Boo
 
 // Whether this member's time to come back has run out, and did so before the game's deadline.
 spec fn Room.is_out_of_time(self, member: Member, now: MonotonicTime) -> Bool {
-  member.presence is :away(until)
+  member.presence is :away(until, _)
     and until <= now
     and @game is some(game)
     and not game.is_due(until)
@@ -302,9 +308,9 @@ spec fn Room.is_out_of_time(self, member: Member, now: MonotonicTime) -> Bool {
 spec fn Room.is_next_to_leave(self, position: Size, now: MonotonicTime) -> Bool {
   position < @members.size
     and @is_out_of_time(@members[position], now)
-    and @members[position].presence is :away(until)
+    and @members[position].presence is :away(until, _)
     and every at, other in @members {
-      if other.presence is :away(others) {
+      if other.presence is :away(others, _) {
         if at < position { until < others } else { until <= others }
       }
     }

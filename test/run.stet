@@ -3,6 +3,7 @@
 import exec
 import net
 import settings
+import sockets { Sockets }
 import tasks
 
 const table_count = 50
@@ -37,16 +38,17 @@ fn main() {
   if exec.stop(server, :term, 10s) is not :exited(0) { panic("the server didn't stop cleanly") }
 }
 
-// Whole tables drop out of their games until the server holds all the seats that it can. Then they
-// all come back, and quit.
+// Whole tables drop out of their games until each of ten addresses, and so the server, has all the
+// seats held that it can. Then they all come back from another address, and quit.
 fn fill_and_free_held_seats(port: net.Port) {
-  keys = List.filled_by(250, number => abandon_game(port, "held{number}"))
+  var keys = List<List<Text>>()
+  for last_byte in 2..12 {
+    address = "127.0.0.{last_byte}"
+    for _ in 0..25 { keys.push(abandon_game(port, address, "held{keys.size}")) }
+    expect_no_seat_held(port, address)
+  }
 
-  clients = players.map(_ => net.connect("127.0.0.1", port))
-  _ = start_game(clients, "extra")
-  ask(clients[0], "x".repeat(300), "That line is too long.")
-  wait_for(clients[1], "ann has left.")
-  for client in clients[1..] { ask(client, "quit\n", "Goodbye.") }
+  expect_no_seat_held(port, "127.0.0.1")
 
   _ = tasks.map(keys, max_tasks: table_count, table_keys => {
     returned = players.map(_ => net.connect("127.0.0.1", port))
@@ -58,9 +60,27 @@ fn fill_and_free_held_seats(port: net.Port) {
   })
 }
 
+fn expect_no_seat_held(port: net.Port, address: Str) {
+  clients = players.map(_ => connect_from(address, port))
+  _ = start_game(clients, "extra")
+  ask(clients[0], "x".repeat(300), "That line is too long.")
+  wait_for(clients[1], "ann has left.")
+  for client in clients[1..] { ask(client, "quit\n", "Goodbye.") }
+}
+
+fn connect_from(address: Str, port: net.Port) -> net.Conn {
+  :ok(client) = Sockets.open(:ipv4) else panic("no socket could be opened")
+  if Sockets.bind(client, net.any_host(address), 0) is not :done {
+    panic("{address} isn't one of this machine's addresses")
+  }
+
+  if Sockets.connect(client, "127.0.0.1", port) is not :connected { panic("the server is gone") }
+  client
+}
+
 // Returns the keys of four players, once the server has ended each one's connection.
-fn abandon_game(port: net.Port, table: Str) -> List<Text> {
-  clients = players.map(_ => net.connect("127.0.0.1", port))
+fn abandon_game(port: net.Port, address: Str, table: Str) -> List<Text> {
+  clients = players.map(_ => connect_from(address, port))
   keys = start_game(clients, table)
   for client in clients { ask(client, "x".repeat(300), "That line is too long.") }
   keys
