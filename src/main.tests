@@ -1382,3 +1382,22 @@ test "one address has 100 seats held at most, and others' are still held" with s
     expect rejoin("traveler", abandoned_keys[0]).starts_with("Welcome back, ann.")
   })
 }
+
+const key_warning = "That's a key, so keep it to yourself. Type: rejoin KEY\n"
+
+test "a key with one slip in it is refused as a name, and takes no seat" with scenarios {
+  with_server(() => {
+    seat(["zed"])
+    (key, _) = start_in_den()
+    close("ann")
+    _ = receive("ann")
+    changed = "{key[..5]}{if key[5] == '0' { "1" } else { "0" }}{key[6..]}"
+    for name in [key[..11], key[1..], "{key}x", changed.upper_ascii()] {
+      expect send("ann", "join {name}\n") == key_warning
+    }
+
+    expect receive("zed") == ""
+    expect send("ann", "rejoin {key[..11]}\n") == no_seat
+    expect send("ann", "join christopher1\n").starts_with("christopher1 sits down.")
+  })
+}
