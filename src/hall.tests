@@ -114,3 +114,46 @@ test "whether my seat is held depends only on how many my own address has" (step
     }
   }
 }
+
+type Position = Int where 0 <= it <= 14
+type Digit = Int where 0 <= it < 36
+type Slip = miss(Position) | add(Position, Digit) | change(Position, Digit)
+
+fn with_slip(text: Str, slip: Slip) -> Text {
+  match slip {
+    :miss(at) if at < text.size => "{text[..at]}{text[at + 1..]}"
+    :add(at, digit) if at <= text.size => "{text[..at]}{digit.to_radix(36, 1)}{text[at..]}"
+    :change(at, digit) if at < text.size => "{text[..at]}{digit.to_radix(36, 1)}{text[at + 1..]}"
+    else => text
+  }
+}
+
+// Whether no more than one character of either is left, once the ends that they share are cut off.
+fn differ_by_one_at_most(one: Str, other: Str) -> Bool {
+  if one.is_empty() or other.is_empty() { return max(one.size, other.size) <= 1 }
+  if one[0] == other[0] { return differ_by_one_at_most(one[1..], other[1..]) }
+  if one.last_bytes(1) != other.last_bytes(1) { return max(one.size, other.size) <= 1 }
+  differ_by_one_at_most(one[..one.size - 1], other[..other.size - 1])
+}
+
+test "a table is told a name unless it's within one slip of a working key" (slips: [Slip; 3])
+    with Shared = new(45s, 2m) {
+  ann = join("den", "ann", home)
+  zed = join("main", "zed", home)
+  anns_key = key_at("den", 0)
+  var typed = copy anns_key
+  for slip in slips {
+    typed = with_slip(typed, slip)
+    _ = zed.take_outbox()
+    if differ_by_one_at_most(typed, anns_key) {
+      expect join("main", typed, home) fails :name_is_key
+      expect not zed.has_output()
+    } else {
+      _ = join("main", typed, home)
+      expect zed.take_outbox().text.starts_with("{typed} sits down.")
+    }
+  }
+
+  _ = ann.quit()
+  expect join("main", with_slip(anns_key, slips[0]), home) succeeds
+}
