@@ -84,8 +84,9 @@ pub fn join(table: Name, player: Name, address: Address) -> Place {
     hall.rooms.get_or_insert(table, Room(hall.turn_time))
       .join(player, new_key, id, Clock.monotonic())
 
-    // Someone has typed join for rejoin, and the whole table would be told their key.
-    if hall.table_by_key.has(player) { fail Refusal.name_is_key }
+    // Someone has typed join for rejoin, and the whole table would be told their key, or enough
+    // of it to guess the rest.
+    if key.resembling(player).any(each => hall.table_by_key.has(each)) { fail Refusal.name_is_key }
     hall.table_by_key.put(new_key, table)
     tx.wake_all(output_at(table))
     id
