@@ -1401,3 +1401,33 @@ test "a key with one slip in it is refused as a name, and takes no seat" with sc
     expect send("ann", "join christopher1\n").starts_with("christopher1 sits down.")
   })
 }
+
+test "coming back in a break shows how the round ended, and in a round it doesn't" with scenarios {
+  with_server(() => {
+    (key, _) = start_in_den()
+    (anns_lens, bobs_lens) = (lens_in(send("ann", "look\n")), lens_in(send("bob", "look\n")))
+    answer = study("ann")[0]
+    _ = send("ann", "guess {answer}\n")
+    close("ann")
+    _ = receive("bob")
+    unveiling: Text = send("bob", "fold\n").trim_prefix("bob folds.\n")
+    expect unveiling.starts_with("\nIt was the {answer}!\n") and unveiling.ends_with("""
+      ann ({anns_lens} lens) earned 100, for 100 in all.
+      bob ({bobs_lens} lens) earned 0, for 0 in all.
+      The next round begins shortly.
+
+      """)
+
+    reply = rejoin("ann", key)
+    board: Text = send("ann", "look\n").trim_suffix("The next round begins shortly.\n")
+    expect board.ends_with("+\nYour lens is {anns_lens}. You've named this picture.\n")
+    expect reply == "Welcome back, ann. Round 1 of 4. Totals: ann 100, bob 0.\n{board}{unveiling}"
+    expect receive("bob") == "ann is back.\n"
+
+    wait(10s)
+    _ = send("ann", "fold\n")
+    close("ann")
+    expect rejoin("ann", key)
+      == "Welcome back, ann. Round 2 of 4. Totals: ann 100, bob 0.\n" + send("ann", "look\n")
+  })
+}
