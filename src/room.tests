@@ -319,3 +319,49 @@ test "a table is too busy just when it has seated ten in ten seconds" (gaps: [Mi
     }
   }
 }
+
+// Ann sits silent, and after each deed she drops and comes back at a copy of the table. The waits
+// at the end see the game out.
+test "coming back shows the unveiling that the table was told, until the next round" (
+  deeds: List<Deed>,
+) {
+  names: List<Name> = ["ann", "bob", "cy"]
+  var room = Room(30s), now = Clock.monotonic(), told: Text? = none
+  for name in names { room.seat(name) }
+  room.handle("ann", :use_style(each(Style.all)), now, 1)
+  room.handle("ann", :start, now, 1)
+  for deed in deeds + List.filled(20, Deed.wait) {
+    game = copy room.game else return
+    match deed {
+      :move(seat, move) if room.has_rival(seat) => room.handle(names[seat], :play(move), now, 2)
+      :answer(seat) if room.has_rival(seat) => {
+        room.handle(names[seat], :play(:guess(answer_at(game))), now, 2)
+      }
+      :quit(seat) if room.has_rival(seat) => room.leave(names[seat], now)
+      :move(_, _) | :guess(_, _) | :answer(_) | :quit(_) => {}
+      :wait => {
+        now += 30s
+        room.tick(now)
+      }
+    }
+
+    news = room.take_outbox("ann").text
+    if news.contains("Game over") { return }
+    if news.contains("=== Round") { told = none }
+    if unveiling_in(news) is some(unveiling) { told = unveiling }
+
+    var elsewhere = copy room
+    elsewhere.hold_seat("ann", now + 2m, address: none)
+    elsewhere.rejoin(key_of("ann"), 1, now)
+    expect unveiling_in(elsewhere.take_outbox("ann").text) == told
+  }
+}
+
+fn Room.has_rival(self, seat: Seat) -> Bool {
+  seat is 1 | 2 and @names().has(["bob", "cy"][seat - 1])
+}
+
+// From an unveiling to the end of the text. Who has left is cut out, as that can change in a break.
+fn unveiling_in(text: Str) -> Text? {
+  (try text.cut_text("\n\nIt was the ").1).replace(", and has left", "")
+}
