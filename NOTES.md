@@ -20,6 +20,7 @@
 13. Asking for `history` costs me nothing and gains me no time. It doesn't clear my warning, and nobody else hears of it.
 14. However often others come and go, they can't flood me off the server.
 15. No other address can, by itself, keep my seat from being held.
+16. Coming back never shows me the answer or a rival's lens while the round is on.
 
 ## Other rules
 - No mark covers another. A square holds one mark at most, and the noise fills the squares that the picture leaves free.
@@ -58,7 +59,7 @@
 - A player who has been away for `--rejoin-time` at a stretch leaves, as if they had typed `quit` then. If the game's deadline falls at about the same time, the earlier one counts first, and the game's on a tie.
 - Seats are held even if the whole table is away. Whoever is away when the game ends can still win, and leaves just after the result.
 - The server holds 1,000 seats at most for players who are away, and 100 at most for one address, going by the connection that was lost. Beyond either, a player who loses their connection leaves at once. A seat stops counting once it's taken back or let go, and a key works from any address.
-- `rejoin KEY`, on a connection with no seat, takes the seat. The player is told the round (in a break, the one that has just ended) and the totals of those who haven't left, then what `look` shows, and then their warning, if they have one and are still in the round. Missed news isn't replayed.
+- `rejoin KEY`, on a connection with no seat, takes the seat. The player is told the round (in a break, the one that has just ended) and the totals of those who haven't left, then what `look` shows, and then their warning, if they have one and are still in the round. In a break, the unveiling comes just before `The next round begins shortly.`, in the form that the table is told and the player's own color setting. No other missed news is replayed.
 - The key also works while the old connection is open, with or without a game on. That connection is told so and closed. From then on nothing it sends counts, it hears no more, and its ending changes nothing. The others are told nothing, and it doesn't count as a drop.
 - A mistyped key and an expired one get the same refusal. A seated player's `rejoin KEY` is refused whatever the key. As with `join`, a line with the wrong number of words gets advice, seated or not. Nobody else hears of a refusal.
 

@@ -55,7 +55,7 @@ If you run out of time on two of your turns in a round, with no slide, pass or g
 ## If you lose your connection
 You're given a key when you sit down, and told it again before each round. Keep it to yourself, since it's all that anyone needs to take your seat.
 
-If your connection ends during a game, your seat is held for 2 minutes, with your total, lens and guesses. Play goes on as if you were silent, so your turns run out and a warning counts. Connect again and type `rejoin KEY` to be shown the totals and your board. The key also works if the server hasn't noticed the drop, and it then closes the old connection. If you're still away when the game ends you can win it, and then you leave.
+If your connection ends during a game, your seat is held for 2 minutes, with your total, lens and guesses. Play goes on as if you were silent, so your turns run out and a warning counts. Connect again and type `rejoin KEY` to be shown the totals and your board, and in a break, how the round ended. The key also works if the server hasn't noticed the drop, and it then closes the old connection. If you're still away when the game ends you can win it, and then you leave.
 
 **Closing your client during a game holds your seat too, so `quit` is the way to leave.** With no game on, either one leaves at once.
 

@@ -100,9 +100,14 @@ pub fn welcome_back(game: Game?, name: Str, style: Style) -> Text {
 }
 
 pub fn catching_up(game: Game, seat: Seat, style: Style) -> Text {
-  claim result.starts_with("{round_and_totals(game)}\n{look(game, seat, style)}")
+  claim if game.round.solution() is some(solution) {
+    ending = "{unveiling(game, solution, style)}\n{prompt(game, seat)}"
+    result == "{round_and_totals(game)}\n{board_for(game, seat, style)}\n{ending}"
+  } else {
+    result.starts_with("{round_and_totals(game)}\n{look(game, seat, style)}")
+  }
 
-  text = "{round_and_totals(game)}\n{look(game, seat, style)}"
+  text = "{round_and_totals(game)}\n{board_for(game, seat, style)}\n{aftermath(game, seat, style)}"
   is_at_risk = game.round.is_warned(seat) and game.round.standing(seat) is :guessing
   if is_at_risk { "{text}\n{warning}" } else { text }
 }
