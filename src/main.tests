@@ -1431,3 +1431,18 @@ test "coming back in a break shows how the round ended, and in a round it doesn'
       == "Welcome back, ann. Round 2 of 4. Totals: ann 100, bob 0.\n" + send("ann", "look\n")
   })
 }
+
+test "join with a key gets advice about keys, though the table is playing or full" with scenarios {
+  with_server(() => {
+    seat(["ann", "bob"])
+    key = key_in(send("ann", "start\n"))
+    close("ann")
+    expect send_first("ann", "join {key}") == key_warning
+    expect send("ann", "join cy\n")
+      == "That table is in the middle of a game. Try another: join NAME TABLE\n"
+
+    for number in 0..4 { _ = send("p{number}", "join p{number} nook\n") }
+    expect send("ann", "join {key} nook\n") == key_warning
+    expect send("ann", "rejoin {key}\n").starts_with(back_in_round_1)
+  })
+}
