@@ -157,3 +157,29 @@ test "a table is told a name unless it's within one slip of a working key" (slip
   _ = ann.quit()
   expect join("main", with_slip(anns_key, slips[0]), home) succeeds
 }
+
+type Sitters = Int where 0 <= it <= 4
+type Visits = Int where 0 <= it <= 10
+
+// The table may be new, waiting, full, playing or too busy, and the key's own or another.
+test "a key is refused as a key, whatever the state of the table" (
+  sitters: Sitters,
+  visits: Visits,
+  is_started: Bool,
+  slip: Slip?,
+) with Shared = new(45s, 2m) {
+  _ann = join("den", "ann", home)
+  table: Name = each("den", "nook")
+  var places = List<Place>()
+  for number in 0..sitters + visits {
+    place = join(table, "p{number}", home) catch _ { break }
+    if number < sitters { places.push(place) }
+  }
+
+  if is_started and places.size >= 2 { places[0].ask(:start) }
+  anns_key = key_at("den", 0)
+  typed: Name = if slip is some(made) { with_slip(anns_key, made) } else { anns_key }
+  for place in places { _ = place.take_outbox() }
+  expect join(table, typed, home) fails :name_is_key
+  expect places.all(place => not place.has_output())
+}
