@@ -52,7 +52,7 @@
 
 ### Losing a connection, and coming back
 - Each player who sits down gets a new key of 12 letters or digits, which can't be worked out from other keys, names or boards. Case is ignored. They're told it on sitting down, and on the line above each round's heading. It works until they leave the table.
-- `join KEY`, a likely slip for `rejoin KEY`, is refused while that key holds a seat. It would show the key to a whole table, against rule 9. So is a player's name that's such a key with one character missing, added or changed. `rejoin` needs the exact key.
+- `join KEY`, a likely slip for `rejoin KEY`, is refused while that key holds a seat. It would show the key to a whole table, against rule 9. So is a player's name that's such a key with one character missing, added or changed. That refusal comes first, whatever the state of the table. `rejoin` needs the exact key.
 - During a game, which includes the breaks between rounds, a player whose connection ends in any way but `quit` is away, even if the server closed it. With `quit`, or with no game on, the player leaves at once.
 - The others are told of each player's first ten drops in a game, and of their returns from those. At the eleventh they're told that the player keeps losing the connection, and then nothing of that player's drops or returns until the next game. The seat is still held, the key still works, and leaving is still announced.
 - A player who's away keeps their seat, total, lens, guesses, standing, warning and color setting, and is treated as silent: their turns run out, their warning counts though they can't see it, and they're dealt into the next round.

@@ -78,15 +78,15 @@ pub unique type Place { table: Text, connection: ConnectionId, address: Address 
 
 pub fn join(table: Name, player: Name, address: Address) -> Place {
   connection = shared_state.change(Shared, (hall, tx) => {
+    // Someone has typed join for rejoin, and the whole table would be told their key, or enough
+    // of it to guess the rest.
+    if key.resembling(player).any(each => hall.table_by_key.has(each)) { fail Refusal.name_is_key }
+
     var new_key = key.draw()
     while hall.table_by_key.has(new_key) { new_key = key.draw() }
     id = hall.next_connection()
     hall.rooms.get_or_insert(table, Room(hall.turn_time))
       .join(player, new_key, id, Clock.monotonic())
-
-    // Someone has typed join for rejoin, and the whole table would be told their key, or enough
-    // of it to guess the rest.
-    if key.resembling(player).any(each => hall.table_by_key.has(each)) { fail Refusal.name_is_key }
     hall.table_by_key.put(new_key, table)
     tx.wake_all(output_at(table))
     id
