@@ -2,7 +2,6 @@
 
 ## Open questions about the spec
 - **Should neighboring IPv6 addresses share their 100 held seats?** Each address is counted by itself, as the limit is worded. One IPv6 customer usually has many, and ten are enough to fill the server's 1,000. Counting a whole network as one would stop that, but would let a neighbor's address keep my seat from being held, against rule 15.
-- **Should `history` name a rival's guesses while the round is on?** Its ticket gives every guess with the picture's name, and wants people to see which pictures have been tried. But that breaks rule 4, which the ticket doesn't mention: once one player had named the picture, the rest could read the answer and score. So rule 4 is kept, and a rival's guesses are named only when the round is over. All seven of the ticket's cases hold. To share wrong guesses sooner, rule 4 would have to change.
 
 ## Rules that must always hold
 1. I see a mark exactly when some of its color passes through every pane above it and my lens.
