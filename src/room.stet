@@ -83,6 +83,13 @@ pub type Room {
     }
   }
 
+  // Once a game is on, only a drop changes the count of them, so nobody can have theirs forgotten.
+  claim every method except [join, hold_seat, refusal_to_join] {
+    old @game is none or every member in @members {
+      any was in old @members { member.name == was.name and member.drops == was.drops }
+    }
+  }
+
   // A seat is only held during a game.
   claim if @game is none {
     every member in @members { not member.is_away() }

@@ -262,6 +262,7 @@ pub fn starting_keeps_secrets(
   spec twin_was = twin
   refusal = room.refusal_to_handle(name, :start, now, seed)
   twin_refusal = twin.refusal_to_handle(name, :start, now, twin_seed)
+  prove refusal == twin_refusal
   proof {
     if refusal is none {
       starting(was, twin_was, room, twin, viewer, now, seed, twin_seed)
