@@ -85,7 +85,7 @@ Here, what a player is *told* is the text that their table queues for them. Send
 **Moving**
 - Panes stay on the board. In a round only a slide moves one, and a slide is accepted exactly when it's that seat's turn and the pane has room. It moves the named pane by that many squares in that direction, and leaves the other two.
 - A move is made once, from the seat of the player who asked. If it's refused, the game doesn't change, not even its clock, and nobody else hears of it. Looking, asking for `history` and changing color also leave the game alone, and reach nobody else.
-- A table admits a player exactly when it has no game on, a seat is free and nobody there has that name. The server also refuses a key as a name, which is only tested.
+- A table admits a player exactly when it has no game on, a seat is free, nobody there has that name and it has seated fewer than ten in the last ten seconds. Rejoins and refused joins don't count, and it says that it's too busy only if it has no other reason to refuse. The server also refuses a name that's a key or nearly one, which is only tested.
 - Players are seated in the order that they sat down. Turns go round in that order, and skip just those who have scored or dropped out. A slide, a pass or a miss uses one turn, and nothing else does.
 
 **The round's moves**
@@ -108,7 +108,8 @@ Here, what a player is *told* is the text that their table queues for them. Send
 **Coming back**
 - If a player's seat is held, losing the connection and coming back in time change nothing in the game, not even its clock, and they keep their key and color setting. So neither gives a guess, a lens, points or time, or clears a warning, and the rules on waiting hold for a rival who's away.
 - A table gives a seat to a new connection exactly when it's given that seat's key, and the time to come back hasn't run out. A seat has one connection at most, and nothing else changes which.
-- The new connection is told its greeting and nothing older. The others are told only if the player was away.
+- The new connection is told its greeting and nothing older. In a break the greeting has the unveiling, and while a round is on it tells nothing of the answer or a rival's lens, beyond the player's own view.
+- The others are told of a player's first ten drops in a game, and of their returns from those. They're told once more at the eleventh, and then of none until the next game. They aren't told when a key takes a seat whose player wasn't away.
 - A held seat is let go when its time has run out, just as if its player had quit, and deadlines are acted on in order. Otherwise it's only let go when the game ends, and the others are then told of that after the result. No seat is held without a game.
 
 ## Where the proofs stop
@@ -120,12 +121,13 @@ Here, what a player is *told* is the text that their table queues for them. Send
 ## What's only tested
 - Drawing a view as text, in color or not. Generated boards, panes and lenses are compared with the spec's rule, square by square.
 - That each connection acts under its own name and is sent what its table queued for it, with nothing secret added on the way, and that one whose seat was taken can't act, hear or leave.
-- That keys are drawn at random, find their tables, and stop working when their players leave.
+- That keys are drawn at random, find their tables, and stop working when their players leave. A key with one slip in it is refused as a name, whatever the state of the table.
+- That the limits on joins and on news of drops are enough to keep a player from being flooded off, and that an empty table starts afresh. Generated loops of comings and goings have to run out of news before they cut off a player who reads nothing, with color off. With color on, a stranger who starts and leaves game after game can still send a waiting player about 6 KB a second.
 - Reading commands, the wording of the news, the unveiling and the welcome back, the size of a prize, and the number of rounds.
 - The wording of `history`, and that it names the right picture for each guess that a player may see. In generated games, every player's list is compared with the news that the table was told.
 - Hiding the picture, that no one character gives it away, that no picture comes twice in a game, and that deals differ from one table to the next.
 - That the clock is checked until nothing is due, and that a quiet connection is never closed during a game.
-- That a lost connection's seat is held during a game, for `--rejoin-time` and up to the limit of 1,000, and is otherwise given up. Generated games with drops are compared with games in which those players sit silent.
+- That a lost connection's seat is held during a game, for `--rejoin-time` and up to the limits of 1,000 in all and 100 for an address, and is otherwise given up. Generated games with drops are compared with games in which those players sit silent.
 - Finding a table by its name, players who act at the same moment or stop reading, and shutting down.
 
 ## What's checked as it runs
