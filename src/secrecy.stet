@@ -132,7 +132,6 @@ pub proof fn play_keeps_secrets(
       and after_play(twin, seat, twin_move, now) returns (twin_next, twin_outcome) {
     prove (outcome is :accepted(_)) == (twin_outcome is :accepted(_))
     prove outcome == twin_outcome
-    prove next.round.panes == twin_next.round.panes
     prove next.round.has_agreeing_players(twin_next.round)
     same_mover(game.round, twin.round, next.round, twin_next.round)
     same_stage(next, twin_next)
