@@ -1,8 +1,5 @@
 # Notes
 
-## Open questions about the spec
-- **Should neighboring IPv6 addresses share their 100 held seats?** Each address is counted by itself, as the limit is worded. One IPv6 customer usually has many, and ten are enough to fill the server's 1,000. Counting a whole network as one would stop that, but would let a neighbor's address keep my seat from being held, against rule 15.
-
 ## Rules that must always hold
 1. I see a mark exactly when some of its color passes through every pane above it and my lens.
 2. The order in which the panes are stacked never changes what I see.

@@ -65,7 +65,8 @@ If your connection ends during a game, your seat is held for 2 minutes, with you
 - A name is refused if it's a working key, or one with a character missing, added or changed. A key with two slips in it is taken for a name, and the table is told it.
 - A table seats ten players at most in any ten seconds. A `join` beyond that is told to try again, but a `rejoin` never is.
 - A table is told of each player's first ten drops in a game, and of their returns from those. At the eleventh it's told that it will hear of no more. The seat is still held, and the key still works.
-- The server holds 1,000 seats at most for players who are away, and 100 at most for one address. Beyond that, a player who loses their connection leaves at once. Players behind one address, such as a router's or a proxy's, share its 100 seats. Someone with ten addresses can still fill all 1,000.
+- The server holds 1,000 seats at most for players who are away, and 100 at most for one address. Beyond that, a player who loses their connection leaves at once. Players behind one address, such as a router's or a proxy's, share its 100 seats. Each address is counted by itself, IPv6 included, so someone with ten addresses can still fill all 1,000.
+- A full server keeps no room for a player whose seat it holds. If every connection is in use when they come back, they're told that the server is full before they can send their key.
 
 ## What's proved
 Here, what a player is *told* is the text that their table queues for them. Sending it is only tested.
