@@ -5,8 +5,8 @@ import tasks
 import server/scenarios { checkpoint, close, send_sigterm, wait, write_bytes }
 import ./gallery
 
-fn with_server(scenario: fn()) {
-  scenarios.run(main, settings: ["--listen", "127.0.0.1:8090"], scenario)
+fn with_server(options: [Text] = [], host: Str = "127.0.0.1", scenario: fn()) {
+  scenarios.run(main, settings: ["--listen", "{host}:8090"] + options, scenario)
 }
 
 // Sends text on the named connection, which stays open, and returns what arrives in reply.
@@ -16,13 +16,13 @@ fn send(connection: Str, text: Str) -> Text {
 
 fn receive(connection: Str) -> Text { send(connection, "") }
 
-const key_advice = "If you lose your connection, type: rejoin "
+const key_line_start = "If you lose your connection, type: rejoin "
 
 // The line that tells a player this key.
-fn key_line(key: Str) -> Text { "{key_advice}{key}\n" }
+fn key_line(key: Str) -> Text { "{key_line_start}{key}\n" }
 
 fn key_in(text: Str) -> Text {
-  after = text.cut_text(key_advice).1 else panic("no key was told")
+  after = text.cut_text(key_line_start).1 else panic("no key was told")
   after.cut('\n').0
 }
 
@@ -304,7 +304,7 @@ test "only a player who asks for color is sent any" with scenarios {
 }
 
 test "a player may wait out a slow round, but can't hold a seat forever" with scenarios {
-  scenarios.run(main, settings: ["--listen", "127.0.0.1:8090", "--turn-time", "1h"], () => {
+  with_server(["--turn-time", "1h"], () => {
     start(["ann", "bob"])
     _ = send("ann", "fold\n")
     _ = receive("bob")
@@ -367,7 +367,7 @@ test "a player who waited long for a rival is warned like anyone else" with scen
 }
 
 test "naming a picture at once in a slow game doesn't cost the next round" with scenarios {
-  scenarios.run(main, settings: ["--listen", "127.0.0.1:8090", "--turn-time", "1h"], () => {
+  with_server(["--turn-time", "1h"], () => {
     start(["ann", "bob"])
     _ = send("ann", "guess {study("ann")[0]}\n")
     for _ in 0..24 {
@@ -391,33 +391,27 @@ test "whoever is dealt in hears the game out, however long they've been quiet" (
   deeds: [(Quarters, Deed); 6],
 ) with scenarios {
   turn_time = each(1s, 45s, 15m, 1h)
-  scenarios.run(
-    main,
-    settings: ["--listen", "127.0.0.1:8090", "--turn-time", "{turn_time}"],
-    () => {
-      seat(["ann"])
-      wait(1m * wait_for_rivals)
-      if write_bytes("ann", "", 200ms).is_closed() {
-        expect wait_for_rivals > 60
-        return
-      }
+  with_server(["--turn-time", "{turn_time}"], () => {
+    seat(["ann"])
+    wait(1m * wait_for_rivals)
+    if write_bytes("ann", "", 200ms).is_closed() {
+      expect wait_for_rivals > 60
+      return
+    }
 
-      start(["bob", "cy"])
-      var heard = [Text(""), Text(""), Text("")]
-      for i, (quarters, deed) in deeds {
-        wait(turn_time * quarters / 4)
-        heard[1 + i % 2] += send(["bob", "cy"][i % 2], "{deed.name}\n")
-      }
+    start(["bob", "cy"])
+    var heard = [Text(""), Text(""), Text("")]
+    for i, (quarters, deed) in deeds {
+      wait(turn_time * quarters / 4)
+      heard[1 + i % 2] += send(["bob", "cy"][i % 2], "{deed.name}\n")
+    }
 
-      // Three rounds have two missed turns for each player, and a break.
-      wait((turn_time * 7 + 15s) * 3, jumps: 1000)
-      for seat, player in ["ann", "bob", "cy"] {
-        expect (heard[seat] + receive(player)).contains(
-          "Game over: ann and bob and cy share the win"
-        )
-      }
-    },
-  )
+    // Three rounds have two missed turns for each player, and a break.
+    wait((turn_time * 7 + 15s) * 3, jumps: 1000)
+    for seat, player in ["ann", "bob", "cy"] {
+      expect (heard[seat] + receive(player)).contains("Game over: ann and bob and cy share the win")
+    }
+  })
 }
 
 test "a silent player is out after two turns, and is dealt in again" with scenarios {
@@ -822,12 +816,8 @@ test "a player who's away keeps their total, and is dealt into the next round" w
   })
 }
 
-fn with_options(options: [Text], scenario: fn()) {
-  scenarios.run(main, settings: ["--listen", "127.0.0.1:8090"] + options, scenario)
-}
-
 test "coming back neither clears a warning nor buys time" with scenarios {
-  with_options(["--turn-time", "2s"], () => {
+  with_server(["--turn-time", "2s"], () => {
     (key, _) = start_in_den()
     close("ann")
     wait(2s)
@@ -895,7 +885,7 @@ test "a seat is held when it's the server that ends the connection" with scenari
 
 test "a player who's away for too long leaves, after two minutes by default" with scenarios {
   (options, limit): (List<Text>, Duration) = each(([], 2m), (["--rejoin-time", "2s"], 2s))
-  with_options(options + ["--turn-time", "1h"], () => {
+  with_server(options + ["--turn-time", "1h"], () => {
     (key, _) = start_in_den()
     close("ann")
     expect receive("bob") == ann_is_away
@@ -910,7 +900,7 @@ test "a player who's away for too long leaves, after two minutes by default" wit
 }
 
 test "seats are held for a whole table, and coming back stops the count" with scenarios {
-  with_options(["--rejoin-time", "2s"], () => {
+  with_server(["--rejoin-time", "2s"], () => {
     keys = start_in_den()
     for _ in 0..3 {
       for player in ["ann", "bob"] { close(player) }
@@ -925,7 +915,7 @@ test "seats are held for a whole table, and coming back stops the count" with sc
 }
 
 test "a table that nobody comes back to is free again" with scenarios {
-  with_options(["--rejoin-time", "2s"], () => {
+  with_server(["--rejoin-time", "2s"], () => {
     (_, bobs_key) = start_in_den()
     close("ann")
     wait(1s)
@@ -985,7 +975,7 @@ test "a rejoin that races the old connection's end leaves one story" with scenar
 }
 
 test "a rejoin at the last moment is either in time or refused" with scenarios {
-  with_options(["--rejoin-time", "2s"], () => {
+  with_server(["--rejoin-time", "2s"], () => {
     (key, _) = start_in_den()
     _ = receive("ann2")
     closed_at = checkpoint().at
@@ -1125,7 +1115,7 @@ test "history has the moves that were made while a player was away" with scenari
 }
 
 test "asking for history neither clears a warning nor buys time" with scenarios {
-  with_options(["--turn-time", "2s"], () => {
+  with_server(["--turn-time", "2s"], () => {
     _ = start_in_den()
     wait(2s)
     passed_at = checkpoint().at
@@ -1244,7 +1234,7 @@ test "drops are counted through a game's rounds, and afresh in the next game" wi
 }
 
 test "a player whose drop wasn't announced is still seen to leave" with scenarios {
-  with_options(["--rejoin-time", "2s"], () => {
+  with_server(["--rejoin-time", "2s"], () => {
     (_, bobs_key) = start_in_den()
     bob_comes_and_goes(bobs_key, 11)
     _ = receive("ann")
@@ -1362,7 +1352,7 @@ fn drop_last(edit clients: List<net.Conn>) -> Text {
 }
 
 test "one address has 100 seats held at most, and others' are still held" with scenarios {
-  scenarios.run(main, settings: ["--listen", "0.0.0.0:8090"], () => {
+  with_server(host: "0.0.0.0", () => {
     (key, _) = start_in_den()
     abandoned_keys = List.filled_by(25, number => start_from("far", "held{number}").1)
     var nook = start_from("far", "nook").0
@@ -1383,7 +1373,7 @@ test "one address has 100 seats held at most, and others' are still held" with s
   })
 }
 
-const key_warning = "That's a key, so keep it to yourself. Type: rejoin KEY\n"
+const thats_a_key = "That's a key, so keep it to yourself. Type: rejoin KEY\n"
 
 test "a key with one slip in it is refused as a name, and takes no seat" with scenarios {
   with_server(() => {
@@ -1393,7 +1383,7 @@ test "a key with one slip in it is refused as a name, and takes no seat" with sc
     _ = receive("ann")
     changed = "{key[..5]}{if key[5] == '0' { "1" } else { "0" }}{key[6..]}"
     for name in [key[..11], key[1..], "{key}x", changed.upper_ascii()] {
-      expect send("ann", "join {name}\n") == key_warning
+      expect send("ann", "join {name}\n") == thats_a_key
     }
 
     expect receive("zed") == ""
@@ -1437,12 +1427,12 @@ test "join with a key gets advice about keys, though the table is playing or ful
     seat(["ann", "bob"])
     key = key_in(send("ann", "start\n"))
     close("ann")
-    expect send_first("ann", "join {key}") == key_warning
+    expect send_first("ann", "join {key}") == thats_a_key
     expect send("ann", "join cy\n")
       == "That table is in the middle of a game. Try another: join NAME TABLE\n"
 
     for number in 0..4 { _ = send("p{number}", "join p{number} nook\n") }
-    expect send("ann", "join {key} nook\n") == key_warning
+    expect send("ann", "join {key} nook\n") == thats_a_key
     expect send("ann", "rejoin {key}\n").starts_with(back_in_round_1)
   })
 }
