@@ -31,13 +31,25 @@ fn before_key(text: Str) -> Text {
   text.strip_suffix(key_line(key_in(text))) else panic("the key doesn't come last")
 }
 
-// Seats players at the main table, each on a connection of their own name, with nothing unread.
-fn seat(players: [Str]) {
-  for player in players {
-    expect send(player, "join {player}\n").contains("{player} sits down")
-  }
+// Seats players, each on a connection of their own name, with nothing left unread. Returns their
+// keys.
+fn seat(players: [Str], table: Str = "main") -> List<Text> {
+  keys = players.map(player => {
+    reply = send(player, "join {player} {table}\n")
+    expect reply.contains("{player} sits down")
+    key_in(reply)
+  })
 
-  for player in players { _ = receive(player) }
+  for player in players[..players.size - 1] { _ = receive(player) }
+  keys
+}
+
+// The same, and then the first of them starts a game.
+fn start(players: [Str], table: Str = "main") -> List<Text> {
+  keys = seat(players, table)
+  _ = send(players[0], "start\n")
+  for player in players[1..] { _ = receive(player) }
+  keys
 }
 
 test "players hear who comes and goes at their own table" with scenarios {
@@ -61,7 +73,7 @@ test "players hear who comes and goes at their own table" with scenarios {
 
 test "a typing mistake is forgiven, but an endless line isn't" with scenarios {
   with_server(() => {
-    seat(["ann"])
+    _ = seat(["ann"])
     expect send("ann", "\n") == ""
     expect send("ann", "dance\n").starts_with("That isn't a command.")
     reply = write_bytes("ann", "x".repeat(1000), 1s)
@@ -79,7 +91,7 @@ test "of five who join at once, four get seats" with scenarios {
 
 test "a shutdown tells the players, and doesn't wait for them" with scenarios {
   with_server(() => {
-    seat(["ann"])
+    _ = seat(["ann"])
     since = checkpoint()
     send_sigterm()
     expect since.exit_codes() == [0]
@@ -97,10 +109,10 @@ fn squares_in(text: Str) -> List<Text> {
 test "a game needs two players, and each sees it differently" with scenarios {
   with_server(() => {
     expect send("ann", "start\n").ends_with("Sit down first. Type: join NAME\n")
-    seat(["ann"])
+    _ = seat(["ann"])
     expect send("ann", "start\n") == "A game needs at least two players.\n"
     expect send("ann", "look\n").starts_with("There's no game yet.")
-    seat(["bob"])
+    _ = seat(["bob"])
     _ = receive("ann")
 
     (for_bob, for_ann) = (send("bob", "start\n"), receive("ann"))
@@ -117,18 +129,11 @@ test "a game needs two players, and each sees it differently" with scenarios {
 test "when two start at once, there's one game" with scenarios {
   with_server(() => {
     players = ["ann", "bob"]
-    seat(players)
+    _ = seat(players)
     replies = simulate(only: [], () => tasks.map(players, player => send(player, "start\n")))
     expect replies.all(reply => reply.count("=== Round 1 of 4 ===") == 1)
     expect replies.count(reply => reply.ends_with("The game has already started.\n")) == 1
   })
-}
-
-// Starts a game, with nothing left unread.
-fn start(players: [Str]) {
-  seat(players)
-  _ = send(players[0], "start\n")
-  for player in players { _ = receive(player) }
 }
 
 // How much better a picture fits what's seen than it would by chance, in its best position.
@@ -161,7 +166,7 @@ fn study(player: Str) -> List<Text> {
 
 test "a slide is shown to everyone, and a refused one to nobody else" with scenarios {
   with_server(() => {
-    start(["ann", "bob"])
+    _ = start(["ann", "bob"])
     expect send("bob", "red left 1\n") == "It isn't your turn, but you can guess at any time.\n"
     expect send("ann", "red up 3\n") == "That pane can only go 2 squares that way.\n"
     expect receive("bob") == ""
@@ -178,7 +183,7 @@ test "a slide is shown to everyone, and a refused one to nobody else" with scena
 
 test "guesses, lenses and the answer are secret until the round ends" with scenarios {
   with_server(() => {
-    start(["ann", "bob"])
+    _ = start(["ann", "bob"])
     titles = study("ann")
     expect send("ann", "guess blancmange\n")
       == "No picture has that name, so it's free. Type pictures to list them.\n"
@@ -208,7 +213,7 @@ test "guesses, lenses and the answer are secret until the round ends" with scena
 test "right answers that arrive together each earn a different prize, once" with scenarios {
   with_server(() => {
     players = ["ann", "bob", "cy"]
-    start(players)
+    _ = start(players)
     twice = "guess {study("ann")[0]}\n".repeat(2)
     replies = simulate(only: [], () => tasks.map(players, player => send(player, twice)))
     for reply in replies {
@@ -222,21 +227,21 @@ test "right answers that arrive together each earn a different prize, once" with
 
 test "the last player at a table wins, and can start again" with scenarios {
   with_server(() => {
-    start(["ann", "bob", "cy"])
+    _ = start(["ann", "bob", "cy"])
     _ = send("ann", "quit\n")
     expect receive("bob") == "ann has left.\nThe picture is worth 100. Turn 1 of 24: YOUR move.\n"
     _ = send("cy", "quit\n")
     expect receive("bob")
       .ends_with("and has left.\nGame over: bob wins. Type start to play again.\n")
 
-    seat(["dee"])
+    _ = seat(["dee"])
     expect send("dee", "start\n").ends_with("Turn 1 of 24: bob's move.\n")
   })
 }
 
 test "a quiet player loses the turn, and a quiet round ends" with scenarios {
   with_server(() => {
-    start(["ann", "bob"])
+    _ = start(["ann", "bob"])
     wait(43s)
     expect receive("bob") == ""
     wait(2s)
@@ -256,7 +261,7 @@ test "a quiet player loses the turn, and a quiet round ends" with scenarios {
 test "four players play a whole game" with scenarios {
   with_server(() => {
     players = ["ann", "bob", "cy", "dee"]
-    start(players)
+    _ = start(players)
     for opener in players {
       expect send(opener, "green right 12\n").contains("{opener} slides green right 12.")
       answer = study(opener)[0]
@@ -272,7 +277,7 @@ test "four players play a whole game" with scenarios {
 
 test "leaving between rounds doesn't unveil the picture again" with scenarios {
   with_server(() => {
-    start(["ann", "bob"])
+    _ = start(["ann", "bob"])
     for player in ["ann", "bob"] { _ = send(player, "fold\n") }
     _ = send("ann", "quit\n")
     expect receive("bob") == "ann has left.\nGame over: bob wins. Type start to play again.\n"
@@ -289,14 +294,14 @@ test "help is there before and after sitting down" with scenarios {
     expect answers.contains("Run out of time on two of your turns")
     expect answers.contains("\n  history ")
     expect answers.contains("rejoin KEY") and answers.contains("your seat is held")
-    seat(["ann"])
+    _ = seat(["ann"])
     expect send("ann", "help\npictures\n") == answers
   })
 }
 
 test "only a player who asks for color is sent any" with scenarios {
   with_server(() => {
-    start(["ann", "bob"])
+    _ = start(["ann", "bob"])
     expect send("ann", "color on\n") == "Color is on.\n"
     expect send("ann", "red left 1\n").has(27) and not receive("bob").has(27)
     expect not send("ann", "color off\nlook\n").has(27)
@@ -305,7 +310,7 @@ test "only a player who asks for color is sent any" with scenarios {
 
 test "a player may wait out a slow round, but can't hold a seat forever" with scenarios {
   with_server(["--turn-time", "1h"], () => {
-    start(["ann", "bob"])
+    _ = start(["ann", "bob"])
     _ = send("ann", "fold\n")
     _ = receive("bob")
     for _ in 0..24 {
@@ -327,7 +332,7 @@ test "a player may wait out a slow round, but can't hold a seat forever" with sc
 
 test "games that others keep starting don't keep an absent player's seat" with scenarios {
   with_server(() => {
-    seat(["ann", "bob"])
+    _ = seat(["ann", "bob"])
     for _ in 0..6 {
       expect send("bob", "start\n").ends_with("Turn 1 of 24: ann's move.\n")
       wait(15m)
@@ -341,9 +346,9 @@ test "a quiet player whose time is up as a game starts is either in it or gone" 
   with_server(() => {
     _ = receive("ann")
     joined_at = checkpoint().at
-    seat(["ann"])
+    _ = seat(["ann"])
     wait(70m)
-    seat(["bob"])
+    _ = seat(["bob"])
     wait(78m + 45s - Duration.from_ms(checkpoint().at - joined_at + each(-2..=2)))
     reply = simulate(only: [], () => send("bob", "start\n"))
     expect reply == "ann has left.\nA game needs at least two players.\n"
@@ -355,9 +360,9 @@ const warning = "Miss your next turn too, and you're out of this round.\n"
 
 test "a player who waited long for a rival is warned like anyone else" with scenarios {
   with_server(() => {
-    seat(["ann"])
+    _ = seat(["ann"])
     wait(78m + 30s)
-    seat(["bob"])
+    _ = seat(["bob"])
     _ = send("bob", "start\n")
     _ = receive("ann")
     wait(45s)
@@ -368,7 +373,7 @@ test "a player who waited long for a rival is warned like anyone else" with scen
 
 test "naming a picture at once in a slow game doesn't cost the next round" with scenarios {
   with_server(["--turn-time", "1h"], () => {
-    start(["ann", "bob"])
+    _ = start(["ann", "bob"])
     _ = send("ann", "guess {study("ann")[0]}\n")
     for _ in 0..24 {
       wait(59m)
@@ -392,14 +397,14 @@ test "whoever is dealt in hears the game out, however long they've been quiet" (
 ) with scenarios {
   turn_time = each(1s, 45s, 15m, 1h)
   with_server(["--turn-time", "{turn_time}"], () => {
-    seat(["ann"])
+    _ = seat(["ann"])
     wait(1m * wait_for_rivals)
     if write_bytes("ann", "", 200ms).is_closed() {
       expect wait_for_rivals > 60
       return
     }
 
-    start(["bob", "cy"])
+    _ = start(["bob", "cy"])
     var heard = [Text(""), Text(""), Text("")]
     for i, (quarters, deed) in deeds {
       wait(turn_time * quarters / 4)
@@ -416,7 +421,7 @@ test "whoever is dealt in hears the game out, however long they've been quiet" (
 
 test "a silent player is out after two turns, and is dealt in again" with scenarios {
   with_server(() => {
-    start(["ann", "bob"])
+    _ = start(["ann", "bob"])
     answer = study("ann")[0]
     expect send("ann", "guess {answer}\n").starts_with("ann names the picture, for 100 points!\n")
     _ = receive("bob")
@@ -448,7 +453,7 @@ test "a silent player is out after two turns, and is dealt in again" with scenar
 
 test "a round in which nobody sends anything ends after four turns" with scenarios {
   with_server(() => {
-    start(["ann", "bob"])
+    _ = start(["ann", "bob"])
     wait(45s * 4 - 2s)
     expect receive("ann") == """
       ann runs out of time.
@@ -480,7 +485,7 @@ const second_miss = "bob runs out of time again, and is out of this round.\n"
 test "a pass or a slide between two misses keeps a player in" with scenarios {
   move = each("pass", "red left 1")
   with_server(() => {
-    start(["ann", "bob"])
+    _ = start(["ann", "bob"])
     expect bob_misses_a_turn().starts_with(first_miss)
     _ = send("ann", "pass\n")
     _ = send("bob", "{move}\n")
@@ -493,7 +498,7 @@ test "a pass or a slide between two misses keeps a player in" with scenarios {
 
 test "a wrong guess on a rival's turn keeps a player in, but not a repeated one" with scenarios {
   with_server(() => {
-    start(["ann", "bob"])
+    _ = start(["ann", "bob"])
     wrong_guess = "guess {study("bob")[1]}\n"
     expect bob_misses_a_turn().starts_with(first_miss)
     expect send("bob", wrong_guess).starts_with("bob guesses wrong")
@@ -506,7 +511,7 @@ test "a wrong guess on a rival's turn keeps a player in, but not a repeated one"
 
 test "a look, a refused move and a free guess don't keep a player in" with scenarios {
   with_server(() => {
-    start(["ann", "bob"])
+    _ = start(["ann", "bob"])
     expect bob_misses_a_turn().starts_with(first_miss)
     _ = send("bob", "look\nred left 1\nguess blancmange\n")
     expect bob_misses_a_turn().starts_with(second_miss)
@@ -515,7 +520,7 @@ test "a look, a refused move and a free guess don't keep a player in" with scena
 
 test "a player who's put out on the last turn leaves a whole last call" with scenarios {
   with_server(() => {
-    start(["ann", "bob"])
+    _ = start(["ann", "bob"])
     for turn in 0..20 { _ = send(["ann", "bob"][turn % 2], "pass\n") }
     expect bob_misses_a_turn().starts_with(first_miss)
     expect bob_misses_a_turn().starts_with(second_miss)
@@ -546,7 +551,7 @@ table lit_panes(lens: Str) -> [Bool; 3] {
 test "each of four players sees through their own lens, whoever has left" with scenarios {
   leaver = four[each(0..4)]
   with_server(() => {
-    start(["ann", "bob", "cy", "dee"])
+    _ = start(["ann", "bob", "cy", "dee"])
     _ = send("ann", "red left 12\n")
     _ = send("bob", "blue right 12\n")
     boards = four.map(player => receive(player) + send(player, "look\n"))
@@ -644,13 +649,6 @@ test "tables with different secrets hear the same, but for each player's own boa
   })
 }
 
-// Seats ann and then bob at the table den, with nothing left unread, and returns their keys.
-fn seat_in_den() -> (Text, Text) {
-  keys = (key_in(send("ann", "join ann den\n")), key_in(send("bob", "join bob den\n")))
-  _ = receive("ann")
-  keys
-}
-
 test "a player alone is told their key, on sitting down and before each round" with scenarios {
   with_server(() => {
     players = ["ann", "bob"]
@@ -682,21 +680,13 @@ fn send_first(connection: Str, line: Str) -> Text {
 
 fn rejoin(connection: Str, key: Str) -> Text { send_first(connection, "rejoin {key}") }
 
-// Starts a game between ann and bob, with nothing left unread, and returns their keys.
-fn start_in_den() -> (Text, Text) {
-  keys = seat_in_den()
-  _ = send("ann", "start\n")
-  _ = receive("bob")
-  keys
-}
-
 const seat_taken = "Your seat was taken by a new connection. Goodbye.\n"
 const no_seat = "No seat is held for that key.\n"
 const back_in_round_1 = "Welcome back, ann. Round 1 of 4. Totals: ann 0, bob 0.\n"
 
 test "a key takes a seat in a game from a connection that's still open" with scenarios {
   with_server(() => {
-    (key, _) = start_in_den()
+    key = start(["ann", "bob"], "den")[0]
     board = send("ann", "look\n")
     expect rejoin("ann2", key) == back_in_round_1 + board
     reply = write_bytes("ann", "", 1s)
@@ -712,7 +702,7 @@ test "a key takes a seat in a game from a connection that's still open" with sce
 
 test "a key takes a seat before a game too" with scenarios {
   with_server(() => {
-    (key, _) = seat_in_den()
+    key = seat(["ann", "bob"], "den")[0]
     expect rejoin("ann2", key) == "Welcome back, ann.\n"
     reply = write_bytes("ann", "", 1s)
     expect reply.bytes() == seat_taken and reply.is_closed()
@@ -725,7 +715,7 @@ test "a key takes a seat before a game too" with scenarios {
 
 test "a refused rejoin is heard by nobody else, and the connection can still join" with scenarios {
   with_server(() => {
-    (key, _) = seat_in_den()
+    key = seat(["ann", "bob"], "den")[0]
     _ = receive("cy")
     for line in ["rejoin", "rejoin a b", "rejoin {key} den"] {
       expect send("cy", "{line}\n") == "Type: rejoin KEY\n"
@@ -745,7 +735,7 @@ test "a refused rejoin is heard by nobody else, and the connection can still joi
 
 test "a key stops working when its player leaves" with scenarios {
   with_server(() => {
-    (first_key, _) = seat_in_den()
+    first_key = seat(["ann", "bob"], "den")[0]
     close("ann")
     expect receive("bob") == "ann has left.\n"
     expect rejoin("ann", first_key) == no_seat
@@ -764,8 +754,8 @@ test "a key stops working when its player leaves" with scenarios {
 
 test "typing join for rejoin doesn't tell a table the key" with scenarios {
   with_server(() => {
-    seat(["cy"])
-    (key, _) = start_in_den()
+    _ = seat(["cy"])
+    key = start(["ann", "bob"], "den")[0]
     expect send("ann2", "join {key.upper_ascii()}\n")
       .ends_with("\nThat's a key, so keep it to yourself. Type: rejoin KEY\n")
     expect receive("cy") == ""
@@ -778,7 +768,7 @@ const ann_is_away = "ann has lost the connection.\n"
 test "a player who drops comes back to the same board, lens, guesses and color" with scenarios {
   color = each("off", "on")
   with_server(() => {
-    (key, _) = start_in_den()
+    key = start(["ann", "bob"], "den")[0]
     wrong_guess = "guess {study("ann")[1]}\n"
     _ = send("ann", "{wrong_guess}color {color}\n")
     board = send("ann", "look\n")
@@ -798,16 +788,16 @@ test "a player who drops comes back to the same board, lens, guesses and color" 
 
 test "a player who's away keeps their total, and is dealt into the next round" with scenarios {
   with_server(() => {
-    (key, bobs_key) = start_in_den()
+    keys = start(["ann", "bob"], "den")
     _ = send("ann", "guess {study("ann")[0]}\n")
     close("ann")
     expect send("bob", "fold\n").ends_with("The next round begins shortly.\n")
     wait(9s + 600ms)
     expect receive("bob") == ""
     wait(500ms)
-    expect receive("bob").starts_with("\n{key_line(bobs_key)}=== Round 2 of 4 ===\n")
+    expect receive("bob").starts_with("\n{key_line(keys[1])}=== Round 2 of 4 ===\n")
 
-    reply = rejoin("ann", key)
+    reply = rejoin("ann", keys[0])
     expect reply
       == "Welcome back, ann. Round 2 of 4. Totals: ann 100, bob 0.\n" + send("ann", "look\n")
     expect reply.ends_with(
@@ -818,7 +808,7 @@ test "a player who's away keeps their total, and is dealt into the next round" w
 
 test "coming back neither clears a warning nor buys time" with scenarios {
   with_server(["--turn-time", "2s"], () => {
-    (key, _) = start_in_den()
+    key = start(["ann", "bob"], "den")[0]
     close("ann")
     wait(2s)
     expect receive("bob")
@@ -844,7 +834,7 @@ test "coming back neither clears a warning nor buys time" with scenarios {
 
 test "a player who's away at the end can win, and then leaves" with scenarios {
   with_server(() => {
-    (key, _) = start_in_den()
+    key = start(["ann", "bob"], "den")[0]
     for _ in 0..3 {
       _ = send("ann", "guess {study("ann")[0]}\n")
       _ = send("bob", "fold\n")
@@ -863,8 +853,7 @@ test "a player who's away at the end can win, and then leaves" with scenarios {
 
 test "the totals list those who are away, but not those who have left" with scenarios {
   with_server(() => {
-    keys = four.map(player => key_in(send(player, "join {player}\n")))
-    _ = send("ann", "start\n")
+    keys = start(["ann", "bob", "cy", "dee"])
     _ = send("bob", "quit\n")
     for player in ["ann", "cy"] { close(player) }
     expect rejoin("cy", keys[2])
@@ -875,7 +864,7 @@ test "the totals list those who are away, but not those who have left" with scen
 test "a seat is held when it's the server that ends the connection" with scenarios {
   flood = each("x".repeat(1000), "help\n".repeat(200))
   with_server(() => {
-    (key, _) = start_in_den()
+    key = start(["ann", "bob"], "den")[0]
     _ = write_bytes("ann", flood, 0s)
     wait(61s)
     expect receive("bob").contains(ann_is_away)
@@ -886,7 +875,7 @@ test "a seat is held when it's the server that ends the connection" with scenari
 test "a player who's away for too long leaves, after two minutes by default" with scenarios {
   (options, limit): (List<Text>, Duration) = each(([], 2m), (["--rejoin-time", "2s"], 2s))
   with_server(options + ["--turn-time", "1h"], () => {
-    (key, _) = start_in_den()
+    key = start(["ann", "bob"], "den")[0]
     close("ann")
     expect receive("bob") == ann_is_away
     wait(limit - 400ms)
@@ -901,12 +890,12 @@ test "a player who's away for too long leaves, after two minutes by default" wit
 
 test "seats are held for a whole table, and coming back stops the count" with scenarios {
   with_server(["--rejoin-time", "2s"], () => {
-    keys = start_in_den()
+    keys = start(["ann", "bob"], "den")
     for _ in 0..3 {
       for player in ["ann", "bob"] { close(player) }
       wait(1s)
-      expect rejoin("ann", keys.0).ends_with("Turn 1 of 24: YOUR move.\n")
-      expect rejoin("bob", keys.1).ends_with("Turn 1 of 24: ann's move.\n")
+      expect rejoin("ann", keys[0]).ends_with("Turn 1 of 24: YOUR move.\n")
+      expect rejoin("bob", keys[1]).ends_with("Turn 1 of 24: ann's move.\n")
     }
 
     wait(5s)
@@ -916,7 +905,7 @@ test "seats are held for a whole table, and coming back stops the count" with sc
 
 test "a table that nobody comes back to is free again" with scenarios {
   with_server(["--rejoin-time", "2s"], () => {
-    (_, bobs_key) = start_in_den()
+    bobs_key = start(["ann", "bob"], "den")[1]
     close("ann")
     wait(1s)
     close("bob")
@@ -938,7 +927,7 @@ test "a time of under a second or over an hour is refused" with scenarios {
 test "of three who send one key at once, just one keeps the seat" with scenarios {
   has_dropped = each(false, true)
   with_server(() => {
-    (key, _) = start_in_den()
+    key = start(["ann", "bob"], "den")[0]
     if has_dropped { close("ann") }
     _ = receive("bob")
     replies = simulate(only: [], () => tasks.map_index(3, i => send("ann{i}", "rejoin {key}\n")))
@@ -953,7 +942,7 @@ test "of three who send one key at once, just one keeps the seat" with scenarios
 test "a rejoin that races the old connection's end leaves one story" with scenarios {
   has_quit = each(false, true)
   with_server(() => {
-    (key, _) = start_in_den()
+    key = start(["ann", "bob"], "den")[0]
     _ = receive("ann2")
     replies = simulate(only: [], () => tasks.map_index(2, i => {
       if i == 0 { return send("ann2", "rejoin {key}\n") }
@@ -976,7 +965,7 @@ test "a rejoin that races the old connection's end leaves one story" with scenar
 
 test "a rejoin at the last moment is either in time or refused" with scenarios {
   with_server(["--rejoin-time", "2s"], () => {
-    (key, _) = start_in_den()
+    key = start(["ann", "bob"], "den")[0]
     _ = receive("ann2")
     closed_at = checkpoint().at
     close("ann")
@@ -993,7 +982,7 @@ test "a rejoin at the last moment is either in time or refused" with scenarios {
 
 test "a seat can be taken from a connection that has stopped reading" with scenarios {
   with_server(() => {
-    (key, _) = start_in_den()
+    key = start(["ann", "bob"], "den")[0]
     _ = write_bytes("ann", "help\n".repeat(200) + "fold\n", 0s)
     wait(1s)
     expect rejoin("ann2", key).starts_with(back_in_round_1)
@@ -1014,7 +1003,7 @@ fn round_1(moves: [Text]) -> Text { "Moves in round 1:\n{moves.join("\n")}\n" }
 
 test "history lists the moves in order, to the player who asks alone" with scenarios {
   with_server(() => {
-    _ = start_in_den()
+    _ = start(["ann", "bob"], "den")
     expect history("bob") == "No moves yet in round 1.\n"
     _ = send("ann", "r l 12\n")
     _ = send("bob", "pass\n")
@@ -1030,7 +1019,7 @@ test "history lists the moves in order, to the player who asks alone" with scena
 // Starts a game between ann and bob, whose first picture isn't the sailboat or the crown, and
 // returns its title.
 fn start_without_sailboat_or_crown() -> Text {
-  _ = start_in_den()
+  _ = start(["ann", "bob"], "den")
   loop {
     answer = study("ann")[0]
     if answer is not "sailboat" | "crown" { return answer }
@@ -1039,7 +1028,7 @@ fn start_without_sailboat_or_crown() -> Text {
       close(player)
     }
 
-    _ = start_in_den()
+    _ = start(["ann", "bob"], "den")
   }
 }
 
@@ -1074,7 +1063,7 @@ test "history names every guess in the break, and is empty in the next round" wi
 
 test "history keeps a rival's guesses secret while the round is on" with scenarios {
   with_server(() => {
-    start(["ann", "bob", "cy"])
+    _ = start(["ann", "bob", "cy"])
     titles = study("ann")
     _ = send("ann", "guess {titles[1]}\nguess {titles[2]}\nguess {titles[0]}\n")
     _ = send("bob", "guess {titles[3]}\n")
@@ -1105,7 +1094,7 @@ test "history keeps a rival's guesses secret while the round is on" with scenari
 
 test "history has the moves that were made while a player was away" with scenarios {
   with_server(() => {
-    (key, _) = start_in_den()
+    key = start(["ann", "bob"], "den")[0]
     _ = send("ann", "red left 12\n")
     close("ann")
     _ = send("bob", "blue right 5\n")
@@ -1116,7 +1105,7 @@ test "history has the moves that were made while a player was away" with scenari
 
 test "asking for history neither clears a warning nor buys time" with scenarios {
   with_server(["--turn-time", "2s"], () => {
-    _ = start_in_den()
+    _ = start(["ann", "bob"], "den")
     wait(2s)
     passed_at = checkpoint().at
     _ = send("bob", "pass\n")
@@ -1133,8 +1122,7 @@ test "asking for history neither clears a warning nor buys time" with scenarios 
 
 test "history keeps the moves of a player who has left" with scenarios {
   with_server(() => {
-    _ = seat_in_den()
-    _ = send("cy", "join cy den\n")
+    _ = seat(["ann", "bob", "cy"], "den")
     _ = send("ann", "start\npass\n")
     _ = send("bob", "red right 3\nquit\n")
     _ = send("cy", "pass\n")
@@ -1144,7 +1132,7 @@ test "history keeps the moves of a player who has left" with scenarios {
 
 test "history needs a seat and a game, and a new game's is empty" with scenarios {
   with_server(() => {
-    _ = start_in_den()
+    _ = start(["ann", "bob"], "den")
     expect history("cy") == "Sit down first. Type: join NAME\n"
     _ = send("ann", "pass\n")
     _ = send("bob", "quit\n")
@@ -1161,7 +1149,7 @@ fn guessers_in(text: Str) -> List<Text> {
 test "players who guess and ask at once are all given one order of moves" with scenarios {
   with_server(() => {
     players = ["ann", "bob", "cy"]
-    start(players)
+    _ = start(players)
     lines = "guess {study("ann")[1]}\nhistory\n"
     replies = simulate(only: [], () => tasks.map(players, player => send(player, lines)))
     order = guessers_in(history("ann"))
@@ -1179,7 +1167,7 @@ test "players who guess and ask at once are all given one order of moves" with s
 
 test "the end of a last call isn't a move" with scenarios {
   with_server(() => {
-    _ = start_in_den()
+    _ = start(["ann", "bob"], "den")
     movers = List.filled_by(24, turn => four[turn % 2])
     for player in movers { _ = send(player, "pass\n") }
     wait(45s + 250ms)
@@ -1203,7 +1191,7 @@ fn bob_comes_and_goes(key: Str, times: Int) {
 
 test "a table is told of ten of a player's drops, and then that there are more" with scenarios {
   with_server(() => {
-    (_, bobs_key) = start_in_den()
+    bobs_key = start(["ann", "bob"], "den")[1]
     bob_comes_and_goes(bobs_key, 50)
     expect receive("ann") == bob_came_and_went.repeat(10) + bob_keeps_dropping
 
@@ -1216,7 +1204,7 @@ test "a table is told of ten of a player's drops, and then that there are more" 
 
 test "drops are counted through a game's rounds, and afresh in the next game" with scenarios {
   with_server(() => {
-    (_, bobs_key) = start_in_den()
+    bobs_key = start(["ann", "bob"], "den")[1]
     bob_comes_and_goes(bobs_key, 11)
     expect receive("ann").ends_with(bob_keeps_dropping)
     for _ in 0..4 {
@@ -1235,7 +1223,7 @@ test "drops are counted through a game's rounds, and afresh in the next game" wi
 
 test "a player whose drop wasn't announced is still seen to leave" with scenarios {
   with_server(["--rejoin-time", "2s"], () => {
-    (_, bobs_key) = start_in_den()
+    bobs_key = start(["ann", "bob"], "den")[1]
     bob_comes_and_goes(bobs_key, 11)
     _ = receive("ann")
     close("bob")
@@ -1259,7 +1247,7 @@ fn zed_visits_den(times: Int) {
 
 test "a table seats ten players in ten seconds, and nobody hears of the next" with scenarios {
   with_server(() => {
-    key = key_in(send("ann", "join ann den\n"))
+    key = seat(["ann"], "den")[0]
     wait(11s)
     zed_visits_den(10)
     visit =
@@ -1277,7 +1265,7 @@ test "a table seats ten players in ten seconds, and nobody hears of the next" wi
 
 test "rejoins and refused joins don't make a table busy, and an empty one forgets" with scenarios {
   with_server(() => {
-    key = key_in(send("ann", "join ann den\n"))
+    key = seat(["ann"], "den")[0]
     for number in 0..10 { expect rejoin("ann{number}", key) == "Welcome back, ann.\n" }
     expect send("cy", "join ann den\n".repeat(10)).count("has that name") == 10
     zed_visits_den(9)
@@ -1291,7 +1279,7 @@ test "rejoins and refused joins don't make a table busy, and an empty one forget
 
 test "of twenty who pass through a table at once, it seats ten at most" with scenarios {
   with_server(() => {
-    _ = send("ann", "join ann den\n")
+    _ = seat(["ann"], "den")
     wait(11s)
     replies =
       simulate(only: [], () => tasks.map_index(20, i => send("p{i}", "join p{i} den\nquit\n")))
@@ -1353,7 +1341,7 @@ fn drop_last(edit clients: List<net.Conn>) -> Text {
 
 test "one address has 100 seats held at most, and others' are still held" with scenarios {
   with_server(host: "0.0.0.0", () => {
-    (key, _) = start_in_den()
+    key = start(["ann", "bob"], "den")[0]
     abandoned_keys = List.filled_by(25, number => start_from("far", "held{number}").1)
     var nook = start_from("far", "nook").0
     expect drop_last(edit nook) == "dee has left."
@@ -1377,8 +1365,8 @@ const thats_a_key = "That's a key, so keep it to yourself. Type: rejoin KEY\n"
 
 test "a key with one slip in it is refused as a name, and takes no seat" with scenarios {
   with_server(() => {
-    seat(["zed"])
-    (key, _) = start_in_den()
+    _ = seat(["zed"])
+    key = start(["ann", "bob"], "den")[0]
     close("ann")
     _ = receive("ann")
     changed = "{key[..5]}{if key[5] == '0' { "1" } else { "0" }}{key[6..]}"
@@ -1394,7 +1382,7 @@ test "a key with one slip in it is refused as a name, and takes no seat" with sc
 
 test "coming back in a break shows how the round ended, and in a round it doesn't" with scenarios {
   with_server(() => {
-    (key, _) = start_in_den()
+    key = start(["ann", "bob"], "den")[0]
     (anns_lens, bobs_lens) = (lens_in(send("ann", "look\n")), lens_in(send("bob", "look\n")))
     answer = study("ann")[0]
     _ = send("ann", "guess {answer}\n")
@@ -1424,7 +1412,7 @@ test "coming back in a break shows how the round ended, and in a round it doesn'
 
 test "join with a key gets advice about keys, though the table is playing or full" with scenarios {
   with_server(() => {
-    seat(["ann", "bob"])
+    _ = seat(["ann", "bob"])
     key = key_in(send("ann", "start\n"))
     close("ann")
     expect send_first("ann", "join {key}") == thats_a_key
