@@ -3,53 +3,18 @@
 import net
 import tasks
 import server/scenarios { checkpoint, close, send_sigterm, wait, write_bytes }
-import ./gallery
+import ./scenes/helpers {
+  ann_is_away, back_in_round_1, four, key_in, key_line, lens_in, no_seat, receive, rejoin, seat,
+  send, send_first, squares_in, start, study, warning,
+}
 
-fn with_server(options: [Text] = [], host: Str = "127.0.0.1", scenario: fn()) {
+pub fn with_server(options: [Text] = [], host: Str = "127.0.0.1", scenario: fn()) {
   scenarios.run(main, settings: ["--listen", "{host}:8090"] + options, scenario)
-}
-
-// Sends text on the named connection, which stays open, and returns what arrives in reply.
-fn send(connection: Str, text: Str) -> Text {
-  write_bytes(connection, text, 200ms).bytes().utf8_lossy()
-}
-
-fn receive(connection: Str) -> Text { send(connection, "") }
-
-const key_line_start = "If you lose your connection, type: rejoin "
-
-// The line that tells a player this key.
-fn key_line(key: Str) -> Text { "{key_line_start}{key}\n" }
-
-fn key_in(text: Str) -> Text {
-  after = text.cut_text(key_line_start).1 else panic("no key was told")
-  after.cut('\n').0
 }
 
 // Returns what a player is told on sitting down, up to the last line, which gives their key.
 fn before_key(text: Str) -> Text {
   text.strip_suffix(key_line(key_in(text))) else panic("the key doesn't come last")
-}
-
-// Seats players, each on a connection of their own name, with nothing left unread. Returns their
-// keys.
-fn seat(players: [Str], table: Str = "main") -> List<Text> {
-  keys = players.map(player => {
-    reply = send(player, "join {player} {table}\n")
-    expect reply.contains("{player} sits down")
-    key_in(reply)
-  })
-
-  for player in players[..players.size - 1] { _ = receive(player) }
-  keys
-}
-
-// The same, and then the first of them starts a game.
-fn start(players: [Str], table: Str = "main") -> List<Text> {
-  keys = seat(players, table)
-  _ = send(players[0], "start\n")
-  for player in players[1..] { _ = receive(player) }
-  keys
 }
 
 test "players hear who comes and goes at their own table" with scenarios {
@@ -100,12 +65,6 @@ test "a shutdown tells the players, and doesn't wait for them" with scenarios {
   })
 }
 
-// The squares inside the frame of the last board in `text`.
-fn squares_in(text: Str) -> List<Text> {
-  rows = text.lines().filter(line => line.size == 42 and line[4] == '|')
-  rows.last_items(12).map(row => copy row[5..41])
-}
-
 test "a game needs two players, and each sees it differently" with scenarios {
   with_server(() => {
     expect send("ann", "start\n").ends_with("Sit down first. Type: join NAME\n")
@@ -134,34 +93,6 @@ test "when two start at once, there's one game" with scenarios {
     expect replies.all(reply => reply.count("=== Round 1 of 4 ===") == 1)
     expect replies.count(reply => reply.ends_with("The game has already started.\n")) == 1
   })
-}
-
-// How much better a picture fits what's seen than it would by chance, in its best position.
-fn likeness(picture: gallery.Picture, squares: [Text]) -> Int {
-  var best = 0
-  for top in 0..=12 - picture.height() {
-    for left in 0..=36 - picture.width() {
-      var score = 0
-      for row, line in picture.lines {
-        for column, glyph in line.bytes {
-          seen = squares[top + row][left + column]
-          if glyph != ' ' and seen != ' ' {
-            score += if seen == glyph { 1 } else { -100 }
-          }
-        }
-      }
-
-      best = max(best, score)
-    }
-  }
-
-  best
-}
-
-// The titles from the likeliest to the least, judged only by what the server shows this player.
-fn study(player: Str) -> List<Text> {
-  squares = squares_in(send(player, "look\n"))
-  gallery.pictures.sorted_by(picture => -likeness(picture, squares)).map(picture => picture.title)
 }
 
 test "a slide is shown to everyone, and a refused one to nobody else" with scenarios {
@@ -356,8 +287,6 @@ test "a quiet player whose time is up as a game starts is either in it or gone" 
   })
 }
 
-const warning = "Miss your next turn too, and you're out of this round.\n"
-
 test "a player who waited long for a rival is warned like anyone else" with scenarios {
   with_server(() => {
     _ = seat(["ann"])
@@ -533,13 +462,6 @@ test "a player who's put out on the last turn leaves a whole last call" with sce
   })
 }
 
-const four: List<Text> = ["ann", "bob", "cy", "dee"]
-
-fn lens_in(text: Str) -> Text {
-  after = text.cut_text("Your lens is ").1 else panic("a board names its lens")
-  after.cut('.').0
-}
-
 // Whether red, green and blue each show any mark, when they lie side by side in that order.
 table lit_panes(lens: Str) -> [Bool; 3] {
   "yellow"  => [true, true, false]
@@ -672,17 +594,7 @@ test "a player alone is told their key, on sitting down and before each round" w
   })
 }
 
-// Sends a line on a new connection, and returns the reply that follows the welcome.
-fn send_first(connection: Str, line: Str) -> Text {
-  expect receive(connection).starts_with("THROUGH COLORED PANES\n")
-  send(connection, "{line}\n")
-}
-
-fn rejoin(connection: Str, key: Str) -> Text { send_first(connection, "rejoin {key}") }
-
 const seat_taken = "Your seat was taken by a new connection. Goodbye.\n"
-const no_seat = "No seat is held for that key.\n"
-const back_in_round_1 = "Welcome back, ann. Round 1 of 4. Totals: ann 0, bob 0.\n"
 
 test "a key takes a seat in a game from a connection that's still open" with scenarios {
   with_server(() => {
@@ -762,8 +674,6 @@ test "typing join for rejoin doesn't tell a table the key" with scenarios {
     expect send("ann2", "rejoin {key}\n").starts_with(back_in_round_1)
   })
 }
-
-const ann_is_away = "ann has lost the connection.\n"
 
 test "a player who drops comes back to the same board, lens, guesses and color" with scenarios {
   color = each("off", "on")
