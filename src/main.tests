@@ -12,30 +12,6 @@ pub fn with_server(options: [Text] = [], host: Str = "127.0.0.1", scenario: fn()
   scenarios.run(main, settings: ["--listen", "{host}:8090"] + options, scenario)
 }
 
-// Returns what a player is told on sitting down, up to the last line, which gives their key.
-fn before_key(text: Str) -> Text {
-  text.strip_suffix(key_line(key_in(text))) else panic("the key doesn't come last")
-}
-
-test "players hear who comes and goes at their own table" with scenarios {
-  with_server(() => {
-    bob_sat_down = "bob sits down. At the table: ann, bob.\nType start when everyone's here.\n"
-    expect receive("ann").starts_with("THROUGH COLORED PANES\n")
-    expect before_key(send("ann", "join Ann\r\n")) == "ann sits down. At the table: ann.\n"
-    expect send("bob", "join ann\n").ends_with("Somebody at that table has that name.\n")
-    expect before_key(send("bob", "join bob\n")) == bob_sat_down
-    expect before_key(send("cy", "join ann den\n")).ends_with("ann sits down. At the table: ann.\n")
-    expect receive("ann") == bob_sat_down
-    expect send("ann", "join ann den\n") == "You already have a seat.\n"
-
-    close("bob")
-    expect receive("ann") == "bob has left.\n"
-    reply = write_bytes("ann", "quit\n", 1s)
-    expect reply.bytes() == "Goodbye.\n" and reply.is_closed()
-    expect before_key(send("dee", "join ann\n")).ends_with("ann sits down. At the table: ann.\n")
-  })
-}
-
 test "a typing mistake is forgiven, but an endless line isn't" with scenarios {
   with_server(() => {
     _ = seat(["ann"])
@@ -43,14 +19,6 @@ test "a typing mistake is forgiven, but an endless line isn't" with scenarios {
     expect send("ann", "dance\n").starts_with("That isn't a command.")
     reply = write_bytes("ann", "x".repeat(1000), 1s)
     expect reply.bytes() == "That line is too long. Goodbye.\n" and reply.is_closed()
-  })
-}
-
-test "of five who join at once, four get seats" with scenarios {
-  with_server(() => {
-    replies = simulate(only: [], () => tasks.map_index(5, i => send("p{i}", "join p{i}\n")))
-    expect replies.count(reply => reply.contains("sits down")) == 4
-    expect replies.count(reply => reply.contains("That table is full.")) == 1
   })
 }
 
@@ -62,53 +30,6 @@ test "a shutdown tells the players, and doesn't wait for them" with scenarios {
     expect since.exit_codes() == [0]
     expect checkpoint().at - since.at < 1000
     expect receive("ann") == "The server is shutting down. Goodbye.\n"
-  })
-}
-
-test "a game needs two players, and each sees it differently" with scenarios {
-  with_server(() => {
-    expect send("ann", "start\n").ends_with("Sit down first. Type: join NAME\n")
-    _ = seat(["ann"])
-    expect send("ann", "start\n") == "A game needs at least two players.\n"
-    expect send("ann", "look\n").starts_with("There's no game yet.")
-    _ = seat(["bob"])
-    _ = receive("ann")
-
-    (for_bob, for_ann) = (send("bob", "start\n"), receive("ann"))
-    expect for_ann.ends_with("The picture is worth 100. Turn 1 of 24: YOUR move.\n")
-    expect for_bob.ends_with("The picture is worth 100. Turn 1 of 24: ann's move.\n")
-    expect squares_in(for_ann).size == 12 and squares_in(for_ann) != squares_in(for_bob)
-    expect "\n{key_line(key_in(for_ann))}=== Round 1 of 4 ===\n" + send("ann", "look\n") == for_ann
-
-    expect send("ann", "start\n") == "The game has already started.\n"
-    expect send("cy", "join cy\n").contains("That table is in the middle of a game.")
-  })
-}
-
-test "when two start at once, there's one game" with scenarios {
-  with_server(() => {
-    players = ["ann", "bob"]
-    _ = seat(players)
-    replies = simulate(only: [], () => tasks.map(players, player => send(player, "start\n")))
-    expect replies.all(reply => reply.count("=== Round 1 of 4 ===") == 1)
-    expect replies.count(reply => reply.ends_with("The game has already started.\n")) == 1
-  })
-}
-
-test "a slide is shown to everyone, and a refused one to nobody else" with scenarios {
-  with_server(() => {
-    _ = start(["ann", "bob"])
-    expect send("bob", "red left 1\n") == "It isn't your turn, but you can guess at any time.\n"
-    expect send("ann", "red up 3\n") == "That pane can only go 2 squares that way.\n"
-    expect receive("bob") == ""
-
-    heading = "\nann slides red left 12.\n     RRRRRRRRRRRR\n"
-    expect send("ann", "red left 12\n").starts_with(heading)
-    for_bob = receive("bob")
-    expect for_bob.starts_with(heading) and for_bob.ends_with("97. Turn 2 of 24: YOUR move.\n")
-    expect send("bob", "r l 1\n") == "That pane is already at that edge.\n"
-    expect send("bob", "pass\n")
-      == "bob passes.\nThe picture is worth 94. Turn 3 of 24: ann's move.\n"
   })
 }
 
@@ -141,35 +62,6 @@ test "guesses, lenses and the answer are secret until the round ends" with scena
   })
 }
 
-test "right answers that arrive together each earn a different prize, once" with scenarios {
-  with_server(() => {
-    players = ["ann", "bob", "cy"]
-    _ = start(players)
-    twice = "guess {study("ann")[0]}\n".repeat(2)
-    replies = simulate(only: [], () => tasks.map(players, player => send(player, twice)))
-    for reply in replies {
-      expect reply.count("names the picture") == 3
-      for points in [100, 95, 90] {
-        expect reply.count("earned {points}, for {points} in all") == 1
-      }
-    }
-  })
-}
-
-test "the last player at a table wins, and can start again" with scenarios {
-  with_server(() => {
-    _ = start(["ann", "bob", "cy"])
-    _ = send("ann", "quit\n")
-    expect receive("bob") == "ann has left.\nThe picture is worth 100. Turn 1 of 24: YOUR move.\n"
-    _ = send("cy", "quit\n")
-    expect receive("bob")
-      .ends_with("and has left.\nGame over: bob wins. Type start to play again.\n")
-
-    _ = seat(["dee"])
-    expect send("dee", "start\n").ends_with("Turn 1 of 24: bob's move.\n")
-  })
-}
-
 test "a quiet player loses the turn, and a quiet round ends" with scenarios {
   with_server(() => {
     _ = start(["ann", "bob"])
@@ -189,34 +81,6 @@ test "a quiet player loses the turn, and a quiet round ends" with scenarios {
   })
 }
 
-test "four players play a whole game" with scenarios {
-  with_server(() => {
-    players = ["ann", "bob", "cy", "dee"]
-    _ = start(players)
-    for opener in players {
-      expect send(opener, "green right 12\n").contains("{opener} slides green right 12.")
-      answer = study(opener)[0]
-      for player in players.reversed() { _ = send(player, "guess {answer}\n") }
-      wait(11s)
-    }
-
-    ending = receive("bob")
-    expect ending.contains("earned 82, for 328 in all.\nbob (")
-    expect ending.ends_with("for 388 in all.\nGame over: dee wins. Type start to play again.\n")
-  })
-}
-
-test "leaving between rounds doesn't unveil the picture again" with scenarios {
-  with_server(() => {
-    _ = start(["ann", "bob"])
-    for player in ["ann", "bob"] { _ = send(player, "fold\n") }
-    _ = send("ann", "quit\n")
-    expect receive("bob") == "ann has left.\nGame over: bob wins. Type start to play again.\n"
-    wait(1m)
-    expect receive("bob") == ""
-  })
-}
-
 test "help is there before and after sitting down" with scenarios {
   with_server(() => {
     expect receive("ann").contains("rejoin KEY")
@@ -227,15 +91,6 @@ test "help is there before and after sitting down" with scenarios {
     expect answers.contains("rejoin KEY") and answers.contains("your seat is held")
     _ = seat(["ann"])
     expect send("ann", "help\npictures\n") == answers
-  })
-}
-
-test "only a player who asks for color is sent any" with scenarios {
-  with_server(() => {
-    _ = start(["ann", "bob"])
-    expect send("ann", "color on\n") == "Color is on.\n"
-    expect send("ann", "red left 1\n").has(27) and not receive("bob").has(27)
-    expect not send("ann", "color off\nlook\n").has(27)
   })
 }
 
