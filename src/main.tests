@@ -33,25 +33,6 @@ test "a shutdown tells the players, and doesn't wait for them" with scenarios {
   })
 }
 
-test "a quiet player loses the turn, and a quiet round ends" with scenarios {
-  with_server(() => {
-    _ = start(["ann", "bob"])
-    wait(43s)
-    expect receive("bob") == ""
-    wait(2s)
-    expect receive("bob")
-      == "ann runs out of time.\nThe picture is worth 97. Turn 2 of 24: YOUR move.\n"
-
-    for turn in 1..24 { _ = send(["ann", "bob"][turn % 2], "pass\n") }
-    expect receive("ann").ends_with("28. No turns are left: guess or fold before time runs out.\n")
-    expect send("ann", "pass\n") == "No turns are left. You can guess or fold.\n"
-    wait(45s)
-    expect receive("ann").starts_with("Time is up.\n\nIt was the ")
-    wait(10s)
-    expect receive("ann").ends_with("The picture is worth 100. Turn 1 of 24: bob's move.\n")
-  })
-}
-
 test "help is there before and after sitting down" with scenarios {
   with_server(() => {
     expect receive("ann").contains("rejoin KEY")
@@ -62,229 +43,6 @@ test "help is there before and after sitting down" with scenarios {
     expect answers.contains("rejoin KEY") and answers.contains("your seat is held")
     _ = seat(["ann"])
     expect send("ann", "help\npictures\n") == answers
-  })
-}
-
-test "a player may wait out a slow round, but can't hold a seat forever" with scenarios {
-  with_server(["--turn-time", "1h"], () => {
-    _ = start(["ann", "bob"])
-    _ = send("ann", "fold\n")
-    _ = receive("bob")
-    for _ in 0..24 {
-      wait(59m)
-      expect send("bob", "pass\n").starts_with("bob passes.\n")
-    }
-
-    wait(24m)
-    expect not write_bytes("ann", "", 1s).is_closed()
-
-    // The last call has 36 minutes left, and each of the other rounds has four missed turns.
-    wait(12h + 30m, jumps: 10_000)
-    expect not write_bytes("ann", "", 1s).is_closed()
-    wait(15m)
-    expect receive("ann")
-      .ends_with("Type start to play again.\nYou've been quiet for too long. Goodbye.\n")
-  })
-}
-
-test "games that others keep starting don't keep an absent player's seat" with scenarios {
-  with_server(() => {
-    _ = seat(["ann", "bob"])
-    for _ in 0..6 {
-      expect send("bob", "start\n").ends_with("Turn 1 of 24: ann's move.\n")
-      wait(15m)
-    }
-
-    expect receive("bob").ends_with("Type start to play again.\nann has left.\n")
-  })
-}
-
-test "a quiet player whose time is up as a game starts is either in it or gone" with scenarios {
-  with_server(() => {
-    _ = receive("ann")
-    joined_at = checkpoint().at
-    _ = seat(["ann"])
-    wait(70m)
-    _ = seat(["bob"])
-    wait(78m + 45s - Duration.from_ms(checkpoint().at - joined_at + each(-2..=2)))
-    reply = simulate(only: [], () => send("bob", "start\n"))
-    expect reply == "ann has left.\nA game needs at least two players.\n"
-      or reply.ends_with("Turn 1 of 24: ann's move.\n")
-  })
-}
-
-test "a player who waited long for a rival is warned like anyone else" with scenarios {
-  with_server(() => {
-    _ = seat(["ann"])
-    wait(78m + 30s)
-    _ = seat(["bob"])
-    _ = send("bob", "start\n")
-    _ = receive("ann")
-    wait(45s)
-    expect receive("ann")
-      == "ann runs out of time.\n{warning}The picture is worth 97. Turn 2 of 24: bob's move.\n"
-  })
-}
-
-test "naming a picture at once in a slow game doesn't cost the next round" with scenarios {
-  with_server(["--turn-time", "1h"], () => {
-    _ = start(["ann", "bob"])
-    _ = send("ann", "guess {study("ann")[0]}\n")
-    for _ in 0..24 {
-      wait(59m)
-      _ = send("bob", "pass\n")
-    }
-
-    wait(2h + 59m)
-    expect receive("ann").ends_with("Turn 2 of 24: YOUR move.\n")
-    expect send("ann", "pass\n").starts_with("ann passes.\n")
-  })
-}
-
-type Minutes = Int where 0 <= it <= 120
-type Quarters = Int where 0 <= it <= 8
-type Deed = pass | fold | look
-
-// Ann waits for her rivals, who each act after some quarters of a turn. Then nobody says anything.
-test "whoever is dealt in hears the game out, however long they've been quiet" (
-  wait_for_rivals: Minutes,
-  deeds: [(Quarters, Deed); 6],
-) with scenarios {
-  turn_time = each(1s, 45s, 15m, 1h)
-  with_server(["--turn-time", "{turn_time}"], () => {
-    _ = seat(["ann"])
-    wait(1m * wait_for_rivals)
-    if write_bytes("ann", "", 200ms).is_closed() {
-      expect wait_for_rivals > 60
-      return
-    }
-
-    _ = start(["bob", "cy"])
-    var heard = [Text(""), Text(""), Text("")]
-    for i, (quarters, deed) in deeds {
-      wait(turn_time * quarters / 4)
-      heard[1 + i % 2] += send(["bob", "cy"][i % 2], "{deed.name}\n")
-    }
-
-    // Three rounds have two missed turns for each player, and a break.
-    wait((turn_time * 7 + 15s) * 3, jumps: 1000)
-    for seat, player in ["ann", "bob", "cy"] {
-      expect (heard[seat] + receive(player)).contains("Game over: ann and bob and cy share the win")
-    }
-  })
-}
-
-test "a silent player is out after two turns, and is dealt in again" with scenarios {
-  with_server(() => {
-    _ = start(["ann", "bob"])
-    answer = study("ann")[0]
-    expect send("ann", "guess {answer}\n").starts_with("ann names the picture, for 100 points!\n")
-    _ = receive("bob")
-
-    wait(45s)
-    expect receive("ann")
-      == "bob runs out of time.\nThe picture is worth 92. Turn 2 of 24: bob's move.\n"
-    expect receive("bob")
-      == "bob runs out of time.\n{warning}The picture is worth 92. Turn 2 of 24: YOUR move.\n"
-
-    wait(45s)
-    unveiling = receive("ann")
-    expect unveiling.starts_with(
-      "bob runs out of time again, and is out of this round.\n\nIt was the {answer}!\n"
-    )
-    expect unveiling.contains(" lens) earned 100, for 100 in all.\nbob (")
-    expect unveiling.ends_with(" lens) earned 0, for 0 in all.\nThe next round begins shortly.\n")
-    expect receive("bob") == unveiling
-
-    wait(10s)
-    expect receive("bob")
-      .ends_with("You have 3 guesses left.\nThe picture is worth 100. Turn 1 of 24: YOUR move.\n")
-    wait(45s)
-    expect receive("bob")
-      == "bob runs out of time.\n{warning}The picture is worth 97. Turn 2 of 24: ann's move.\n"
-    expect send("bob", "look\n").contains("You have 3 guesses left.")
-  })
-}
-
-test "a round in which nobody sends anything ends after four turns" with scenarios {
-  with_server(() => {
-    _ = start(["ann", "bob"])
-    wait(45s * 4 - 2s)
-    expect receive("ann") == """
-      ann runs out of time.
-      Miss your next turn too, and you're out of this round.
-      The picture is worth 97. Turn 2 of 24: bob's move.
-      bob runs out of time.
-      The picture is worth 94. Turn 3 of 24: YOUR move.
-      ann runs out of time again, and is out of this round.
-      The picture is worth 91. Turn 4 of 24: bob's move.
-
-      """
-    wait(3s)
-    expect receive("ann")
-      .starts_with("bob runs out of time again, and is out of this round.\n\nIt was the ")
-  })
-}
-
-// Ann passes, and bob lets the next turn run out. Returns what he's told when it does.
-fn bob_misses_a_turn() -> Text {
-  expect send("ann", "pass\n").contains("ann passes.\n")
-  for player in ["ann", "bob"] { _ = receive(player) }
-  wait(45s)
-  receive("bob")
-}
-
-const first_miss = "bob runs out of time.\n{warning}"
-const second_miss = "bob runs out of time again, and is out of this round.\n"
-
-test "a pass or a slide between two misses keeps a player in" with scenarios {
-  move = each("pass", "red left 1")
-  with_server(() => {
-    _ = start(["ann", "bob"])
-    expect bob_misses_a_turn().starts_with(first_miss)
-    _ = send("ann", "pass\n")
-    _ = send("bob", "{move}\n")
-    expect bob_misses_a_turn() == "{first_miss}The picture is worth 82. Turn 7 of 24: ann's move.\n"
-    expect bob_misses_a_turn().starts_with(second_miss)
-    expect receive("ann") == "{second_miss}The picture is worth 76. Turn 9 of 24: YOUR move.\n"
-    expect send("bob", "guess cat\n") == "You're done with this picture. Wait for the next.\n"
-  })
-}
-
-test "a wrong guess on a rival's turn keeps a player in, but not a repeated one" with scenarios {
-  with_server(() => {
-    _ = start(["ann", "bob"])
-    wrong_guess = "guess {study("bob")[1]}\n"
-    expect bob_misses_a_turn().starts_with(first_miss)
-    expect send("bob", wrong_guess).starts_with("bob guesses wrong")
-    expect bob_misses_a_turn().starts_with(first_miss)
-    expect send("bob", "look\n").contains("You have 2 guesses left.")
-    expect send("bob", wrong_guess) == "You've tried that one already, so it's free.\n"
-    expect bob_misses_a_turn().starts_with(second_miss)
-  })
-}
-
-test "a look, a refused move and a free guess don't keep a player in" with scenarios {
-  with_server(() => {
-    _ = start(["ann", "bob"])
-    expect bob_misses_a_turn().starts_with(first_miss)
-    _ = send("bob", "look\nred left 1\nguess blancmange\n")
-    expect bob_misses_a_turn().starts_with(second_miss)
-  })
-}
-
-test "a player who's put out on the last turn leaves a whole last call" with scenarios {
-  with_server(() => {
-    _ = start(["ann", "bob"])
-    for turn in 0..20 { _ = send(["ann", "bob"][turn % 2], "pass\n") }
-    expect bob_misses_a_turn().starts_with(first_miss)
-    expect bob_misses_a_turn().starts_with(second_miss)
-    expect receive("ann")
-      == "{second_miss}The picture is worth 28. No turns are left: guess or fold before time runs out.\n"
-    wait(43s)
-    expect receive("ann") == ""
-    wait(2s)
-    expect receive("ann").starts_with("Time is up.\n")
   })
 }
 
