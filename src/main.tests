@@ -1,5 +1,6 @@
-// These tests run the real main on a simulated network and clock, so a wait takes no time and a
-// race can be repeated.
+// A scene runs the real main on a simulated network and clock, so a wait takes no time and a race
+// can be repeated. These are about the server itself, and scenes/ has a file for each subject of
+// the game.
 import server/scenarios { checkpoint, send_sigterm, write_bytes }
 import ./scenes/helpers { receive, seat, send }
 
