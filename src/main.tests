@@ -18,6 +18,14 @@ test "a typing mistake is forgiven, but an endless line isn't" with scenarios {
   })
 }
 
+test "someone can quit without sitting down" with scenarios {
+  with_server(() => {
+    expect receive("ann").starts_with("THROUGH COLORED PANES\n")
+    reply = write_bytes("ann", "quit\n", 1s)
+    expect reply.bytes() == "Goodbye.\n" and reply.is_closed()
+  })
+}
+
 test "a shutdown tells the players, and doesn't wait for them" with scenarios {
   with_server(() => {
     _ = seat(["ann"])

@@ -73,6 +73,22 @@ test "coming back neither clears a warning nor buys time" with scenarios {
   })
 }
 
+test "the welcome back repeats a warning to just those who have one" with scenarios {
+  with_server(() => {
+    keys = start(["ann", "bob", "cy", "dee"], "den")
+    for player in ["ann", "bob"] { _ = send(player, "pass\n") }
+    wait(2 * 45s + 1s)
+
+    prompt = "\nThe picture is worth 88. Turn 5 of 24: ann's move.\n"
+    close("cy")
+    expect rejoin("cy", keys[2]).ends_with("{prompt}{warning}")
+    close("dee")
+    expect rejoin("dee", keys[3]).ends_with("{prompt}{warning}")
+    close("bob")
+    expect rejoin("bob", keys[1]).ends_with(prompt)
+  })
+}
+
 test "coming back in a break shows how the round ended, and in a round it doesn't" with scenarios {
   with_server(() => {
     key = start(["ann", "bob"], "den")[0]
@@ -155,6 +171,32 @@ test "a player who's away at the end can win, and then leaves" with scenarios {
       .ends_with("Game over: ann wins. Type start to play again.\nann has left.\n")
     expect send("bob", "start\n") == "A game needs at least two players.\n"
     expect rejoin("ann", key) == no_seat
+  })
+}
+
+test "two who are away at the end share the win, and leave in the order of seats" with scenarios {
+  with_server(() => {
+    players = ["ann", "bob", "cy"]
+    keys = start(players, "den")
+    for _ in 0..2 {
+      for player in players { _ = send(player, "fold\n") }
+      wait(11s)
+    }
+
+    for player in ["cy", "bob"] {
+      _ = send(player, "fold\n")
+      close(player)
+    }
+
+    expect receive("ann").ends_with("bob has lost the connection.\n")
+    expect send("ann", "fold\n").ends_with("""
+
+      Game over: ann and bob and cy share the win. Type start to play again.
+      bob has left.
+      cy has left.
+
+      """)
+    expect rejoin("bob", keys[1]) == no_seat and rejoin("cy", keys[2]) == no_seat
   })
 }
 

@@ -16,19 +16,16 @@ fn guessers_in(text: Str) -> List<Text> {
   text.lines().filter(line => line.contains(" guesses ")).map(line => copy line.cut(' ').0)
 }
 
-// Starts a game between ann and bob, whose first picture isn't the sailboat or the crown, and
-// returns its title.
-fn start_without_sailboat_or_crown() -> Text {
-  _ = start(["ann", "bob"], "den")
+// Starts a game whose first picture isn't the sailboat or the crown, and returns its title.
+fn start_without_sailboat_or_crown(players: [Str]) -> Text {
   loop {
-    answer = study("ann")[0]
+    _ = start(players, "den")
+    answer = study(players[0])[0]
     if answer is not "sailboat" | "crown" { return answer }
-    for player in ["ann", "bob"] {
+    for player in players {
       _ = send(player, "quit\n")
       close(player)
     }
-
-    _ = start(["ann", "bob"], "den")
   }
 }
 
@@ -129,7 +126,7 @@ test "players who guess and ask at once are all given one order of moves" with s
 
 test "history names a player's own guesses, and leaves out refused and free moves" with scenarios {
   with_server(() => {
-    answer = start_without_sailboat_or_crown()
+    answer = start_without_sailboat_or_crown(["ann", "bob"])
     _ = send("ann", "guess boat\nguess ship\nguess blancmange\nred up 5\n")
     _ = send("bob", "pass\n")
     wrong = "ann guesses sailboat, which is wrong."
@@ -173,7 +170,7 @@ test "history keeps a rival's guesses secret while the round is on" with scenari
 
 test "history names every guess in the break, and is empty in the next round" with scenarios {
   with_server(() => {
-    answer = start_without_sailboat_or_crown()
+    answer = start_without_sailboat_or_crown(["ann", "bob"])
     _ = send("ann", "guess crown\nguess {answer}\n")
     _ = send("bob", "fold\n")
     expect history("bob") == round_1([
@@ -184,5 +181,26 @@ test "history names every guess in the break, and is empty in the next round" wi
 
     wait(10s)
     expect history("bob") == "No moves yet in round 2.\n"
+  })
+}
+
+test "history has all 36 moves of the longest round" with scenarios {
+  with_server(() => {
+    players = ["ann", "bob", "cy", "dee"]
+    answer = start_without_sailboat_or_crown(players)
+    for turn in 0..24 { _ = send(players[turn % 4], "pass\n") }
+    passes = List.filled_by(24, turn => "{players[turn % 4]} passes.")
+
+    // Each player in order has three of these guesses, and dee's last is the crown.
+    titles = study("ann").filter(title => title != answer and title != "crown")[..11] + ["crown"]
+    named = List.filled_by(12, at => "{players[at / 3]} guesses {titles[at]}, which is wrong.")
+    left = ["2 guesses", "1 guess", "0 guesses"]
+    told = List.filled_by(12, at => "{players[at / 3]} guesses wrong, and has {left[at % 3]} left.")
+    for at in 0..11 { _ = send(players[at / 3], "guess {titles[at]}\n") }
+    expect history("ann") == round_1(passes + named[..3] + told[3..11])
+
+    _ = send("dee", "guess crown\n")
+    for player in players { expect history(player) == round_1(passes + named) }
+    expect history("ann").ends_with("\ndee guesses crown, which is wrong.\n")
   })
 }

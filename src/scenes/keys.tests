@@ -33,6 +33,14 @@ test "a player alone is told their key, on sitting down and before each round" w
   })
 }
 
+test "200 players get different keys, which vary in every place" with scenarios {
+  with_server(() => {
+    keys = List.filled_by(200, number => seat(["p{number}"], "den{number}")[0])
+    expect Set.of(keys).size == 200 and keys.all(key => key.size == 12)
+    for place in 0..12 { expect Set.of(keys.map(key => key[place])).size >= 20 }
+  })
+}
+
 test "a key takes a seat in a game from a connection that's still open" with scenarios {
   with_server(() => {
     key = start(["ann", "bob"], "den")[0]

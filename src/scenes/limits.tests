@@ -96,6 +96,21 @@ test "drops are counted through a game's rounds, and afresh in the next game" wi
   })
 }
 
+test "a key that takes a seat from an open connection doesn't count as a drop" with scenarios {
+  with_server(() => {
+    key = start(["ann", "bob"], "den")[0]
+    for number in 1..=12 {
+      expect rejoin("ann{number}", key).starts_with(back_in_round_1)
+    }
+
+    expect receive("bob") == ""
+
+    close("ann12")
+    expect rejoin("ann13", key).starts_with(back_in_round_1)
+    expect receive("bob") == "{ann_is_away}ann is back.\n"
+  })
+}
+
 test "a player whose drop wasn't announced is still seen to leave" with scenarios {
   with_server(["--rejoin-time", "2s"], () => {
     bobs_key = start(["ann", "bob"], "den")[1]

@@ -7,6 +7,16 @@ type Minutes = Int where 0 <= it <= 120
 type Quarters = Int where 0 <= it <= 8
 type Deed = pass | fold | look
 
+test "someone who never sits down is let go after five quiet minutes" with scenarios {
+  with_server(() => {
+    expect receive("ann").starts_with("THROUGH COLORED PANES\n")
+    wait(5m - 400ms)
+    expect receive("ann") == ""
+    reply = write_bytes("ann", "", 200ms)
+    expect reply.bytes() == "You've been quiet for too long. Goodbye.\n" and reply.is_closed()
+  })
+}
+
 test "a player may wait out a slow round, but can't hold a seat forever" with scenarios {
   with_server(["--turn-time", "1h"], () => {
     _ = start(["ann", "bob"])
