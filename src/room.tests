@@ -1,16 +1,113 @@
 import ./command
 import ./gallery
 
+const names: List<Name> = ["ann", "bob", "cy", "dee"]
+
+type Pause = Int where 0 <= it <= 40
+type PictureIndex = Int where 0 <= it < 32
+
+// All that can happen at a table. Each generated test narrows this to the steps that it's about.
+// Some steps could be spelled with others, but would then seldom be drawn.
+type Step =
+  | join(Seat)
+  | join_and_start(Seat)
+  | quit(Seat)
+  | drop(Seat)
+  | rejoin(Seat)
+  | drop_and_rejoin(Seat)
+  | ask(Seat, Request)
+  | play(Seat, Move)
+  | guess(Seat, PictureIndex)
+  | answer(Seat)
+  | wait  // for a whole turn time
+  | pause(seconds: Pause)
+
 fn key_of(name: Str) -> Key { "key-of-{name}" }
 
-fn Room.seat(edit self, name: Name) {
-  @join(name, key_of(name), connection: 0, now: Clock.monotonic())
+// A room and its clock. A turn there lasts 30 seconds, and a seat is held for a minute.
+type Table { room: Room = Room(30s), now: MonotonicTime }
+
+// The first `count` of the names have sat down.
+fn waiting_table(count: Size) -> Table {
+  var table = Table { now: Clock.monotonic() }
+  for seat in 0..count { expect table.join(seat) }
+  table
+}
+
+// They've also started a game, and have nothing left unread.
+fn playing_table(count: Size) -> Table {
+  var table = waiting_table(count)
+  table.room.handle("ann", :start, table.now, 1)
+  for name in names[..count] { _ = table.read(name) }
+  table
+}
+
+// Returns whether the player was given a seat. Every join is timed at the test's start, or
+// generated steps would seldom make a table too busy.
+fn Table.join(edit self, seat: Seat) -> Bool {
+  name = names[seat]
+  @room.join(name, key_of(name), connection: 0, now: Clock.monotonic()) catch _ { return false }
+  true
+}
+
+fn Table.read(edit self, name: Str) -> Text { @room.take_outbox(name).text }
+
+fn Table.has(self, seat: Seat) -> Bool { @room.names().has(names[seat]) }
+
+fn Table.is_connected(self, seat: Seat) -> Bool {
+  @room.members.any(member => member.name == names[seat] and not member.is_away())
+}
+
+// A step that needs a connection does nothing if its player has none. A `join` or an `ask` may be
+// refused, but any other refusal fails the test.
+fn Table.act(edit self, step: Step) {
+  match step {
+    :join(seat) => _ = @join(seat)
+    :join_and_start(seat) => if @join(seat) { @room.handle(names[seat], :start, @now, 1) }
+    :quit(seat) => if @is_connected(seat) { @room.leave(names[seat], @now) }
+    :drop(seat) => if @is_connected(seat) and @room.has_game() {
+      @room.hold_seat(names[seat], @now + 1m, address: none)
+    }
+    :rejoin(seat) if @has(seat) => @room.rejoin(key_of(names[seat]), 1, @now)
+    :rejoin(seat) => expect @room.rejoin(key_of(names[seat]), 1, @now) fails :no_seat_held
+    :drop_and_rejoin(seat) => {
+      @act(:drop(seat))
+      @act(:rejoin(seat))
+    }
+    :ask(seat, request) => if @is_connected(seat) {
+      @room.handle(names[seat], request, @now, 2) catch _ {}
+    }
+    :play(seat, move) => if @is_connected(seat) { @room.handle(names[seat], :play(move), @now, 2) }
+    :guess(seat, _) | :answer(seat) => @act(:play(seat, :guess(@word_guessed_in(step))))
+    :wait => {
+      @now += 30s
+      @room.tick(@now)
+    }
+    :pause(seconds) => for _ in 0..seconds {
+      @now += 1s
+      while @room.is_due(@now) { @room.tick(@now) }
+    }
+  }
+}
+
+// This is empty if the step makes no guess.
+fn Table.word_guessed_in(self, step: Step) -> Text {
+  match step {
+    :play(_, :guess(word)) | :ask(_, :play(:guess(word))) => word
+    :guess(_, index) => gallery.pictures[index].title
+    :answer(_) => answer_at(@room.game else panic("only a game has an answer"))
+    else => ""
+  }
+}
+
+// The answer to the round that's on, which is unveiled at a copy of the table.
+fn answer_at(take game: Game) -> Text {
+  for seat in 0..game.contestants.size { game.leave(seat, Clock.monotonic()) }
+  (game.round.solution() else panic("everyone has left")).title
 }
 
 test "a player who never reads is cut off, and the others aren't" {
-  var room = Room(30s)
-  room.seat("ann")
-  room.seat("bob")
+  var room = waiting_table(2).room
   for _ in 0..100 {
     room.tell_everyone("x".repeat(1000))
     expect not room.take_outbox("bob").is_last
@@ -22,64 +119,36 @@ test "a player who never reads is cut off, and the others aren't" {
   expect outbox.text.size < max_outbox_size + 100
 }
 
-type Step = join(Seat) | leave(Seat) | ask(Seat, Request) | wait
+type WithCommands = Step where it is :join(_) | :quit(_) | :ask(_, _) | :wait
 
 // This begins in a game, which few generated steps would reach by themselves.
-test "no order of comings, goings and commands breaks a table" (steps: List<Step>) {
-  names: List<Name> = ["ann", "bob", "cy", "dee"]
-  var room = Room(30s), now = Clock.monotonic()
-  for name in names[..3] { room.seat(name) }
-  room.handle("ann", :start, now, 1)
+test "no order of comings, goings and commands breaks a table" (steps: List<WithCommands>) {
+  var table = playing_table(3)
   for step in steps {
-    match step {
-      :join(seat) => room.seat(names[seat]) catch _ {}
-      :leave(seat) if room.names().has(names[seat]) => room.leave(names[seat], now)
-      :ask(seat, request) if room.names().has(names[seat]) => {
-        room.handle(names[seat], request, now, 2) catch _ {}
-      }
-      :leave(_) | :ask(_, _) => {}
-      :wait => {
-        now += 30s
-        room.tick(now)
-      }
-    }
-
-    if room.game is some(game) {
+    table.act(step)
+    if table.room.game is some(game) {
       present = game.contestants.filter(each => not each.has_left).map(each => each.name)
-      expect present.join(" ") == room.names().join(" ") and present.size >= 2
+      expect present.join(" ") == table.room.names().join(" ") and present.size >= 2
     }
   }
 }
 
 // Whether a player was warned is judged by what they read, and not by what the round remembers.
-test "a player is put out just when they miss the turn after a warning" (steps: List<Step>) {
-  names: List<Name> = ["ann", "bob", "cy", "dee"]
-  var room = Room(30s), now = Clock.monotonic(), is_warned = [false; 4]
-  for name in names { room.seat(name) }
-  room.handle("ann", :start, now, 1)
-  for name in names { _ = room.take_outbox(name) }
+test "a player is put out just when they miss the turn after a warning" (
+  steps: List<WithCommands>,
+) {
+  var table = playing_table(4), is_warned = [false; 4]
   for step in steps.flat_map(step => [step, Step.wait]) {
-    stage = room.game?.stage() else return
-    match step {
-      :leave(seat) if room.names().has(names[seat]) => room.leave(names[seat], now)
-      :ask(seat, request) if room.names().has(names[seat]) => {
-        room.handle(names[seat], request, now, 2) catch _ {}
-      }
-      :join(_) | :leave(_) | :ask(_, _) => {}
-      :wait => {
-        now += 30s
-        room.tick(now)
-      }
-    }
-
+    stage = table.room.game?.stage() else return
+    table.act(step)
     for seat, name in names {
-      if not room.names().has(name) { continue }
-      text = room.take_outbox(name).text
+      if not table.has(seat) { continue }
+      text = table.read(name)
       if step == :ask(seat, :history) { continue }  // Its reply repeats old news.
       has_missed = step is :wait and stage is :turn(mover, _) and mover == seat
       expect text.contains("{name} runs out of time again") == (has_missed and is_warned[seat])
       expect text.contains("Miss your next turn") == (has_missed and not is_warned[seat])
-      if has_missed and room.game is some(game) {
+      if has_missed and table.room.game is some(game) {
         expect game.round.standing(seat) == if is_warned[seat] { :out } else { :guessing }
       }
 
@@ -93,9 +162,7 @@ test "a player is put out just when they miss the turn after a warning" (steps: 
 // Ann and then bob lose their connections, and are held for these times. The first turn is ann's,
 // and ends after 30 seconds. Returns the news that cy has when the clock is next checked.
 fn news_after_holds(ann_held: Duration, bob_held: Duration) -> List<Text> {
-  var room = Room(30s), start = Clock.monotonic()
-  for name in [Name("ann"), "bob", "cy", "dee"] { room.seat(name) }
-  room.handle("ann", :start, start, 1)
+  var room = playing_table(4).room, start = Clock.monotonic()
   room.hold_seat("ann", start + ann_held, address: none)
   room.hold_seat("bob", start + bob_held, address: none)
   _ = room.take_outbox("cy")
@@ -114,70 +181,51 @@ test news_after_holds {
 }
 
 test "a key expires on time, even before the clock is checked" {
-  var room = Room(30s), until = Clock.monotonic() + 2s
-  for name in [Name("ann"), "bob"] { room.seat(name) }
-  room.handle("ann", :start, Clock.monotonic(), 1)
+  var room = playing_table(2).room, until = Clock.monotonic() + 2s
   room.hold_seat("ann", until, address: none)
   expect room.rejoin(key_of("ann"), 1, until) fails :no_seat_held
   expect room.rejoin(key_of("ann"), 1, until - 1ms) succeeds
 }
 
-type Happening = drop(Seat) | come_back(Seat) | quit(Seat) | move(Seat, Move) | seconds(Pause)
-type Pause = Int where 0 <= it <= 40
+type WithDrops = Step where it is :drop(_) | :rejoin(_) | :quit(_) | :play(_, _) | :pause(_)
 
-// The second table is a plain model: nobody there ever drops. Someone who's away at the first just
+// The second room is a plain model: nobody there ever drops. Someone who's away at the first just
 // says nothing, and quits when they've been away for a minute.
-test "dropping and coming back is the same as sitting silent" (happenings: List<Happening>) {
-  names: List<Name> = ["ann", "bob", "cy", "dee"]
-  var room = Room(30s), now = Clock.monotonic(), seconds_away: List<Int?> = List.filled(4, none)
-  for name in names { room.seat(name) }
-  room.handle("ann", :start, now, 1)
-  var silent = copy room
-  for happening in happenings {
+test "dropping and coming back is the same as sitting silent" (steps: List<WithDrops>) {
+  var table = playing_table(4), seconds_away: List<Int?> = List.filled(4, none)
+  var silent = copy table.room, now = table.now
+  for step in steps {
+    table.act(step)
     here = List.filled_by(4, seat => silent.names().has(names[seat]) and seconds_away[seat] is none)
-    match happening {
-      :drop(seat) if here[seat] => {
-        room.hold_seat(names[seat], now + 1m, address: none)
-        seconds_away[seat] = 0
-      }
-      :come_back(seat) if silent.names().has(names[seat]) => {
-        room.rejoin(key_of(names[seat]), 1, now)
-        seconds_away[seat] = none
-      }
-      :come_back(seat) => expect room.rejoin(key_of(names[seat]), 1, now) fails :no_seat_held
-      :quit(seat) if here[seat] => {
-        room.leave(names[seat], now)
-        silent.leave(names[seat], now)
-      }
-      :move(seat, move) if here[seat] => {
-        room.handle(names[seat], :play(move), now, 2)
-        silent.handle(names[seat], :play(move), now, 2)
-      }
-      :drop(_) | :quit(_) | :move(_, _) => {}
-      :seconds(count) => for _ in 0..count {
+    match step {
+      :drop(seat) if here[seat] => seconds_away[seat] = 0
+      :rejoin(seat) if silent.names().has(names[seat]) => seconds_away[seat] = none
+      :quit(seat) if here[seat] => silent.leave(names[seat], now)
+      :play(seat, move) if here[seat] => silent.handle(names[seat], :play(move), now, 2)
+      :pause(seconds) => for _ in 0..seconds {
         now += 1s
-        while room.is_due(now) { room.tick(now) }
         silent.tick(now)
         for seat, name in names {
           seconds_away[seat] = seconds_away[seat].map(away => away + 1)
           if seconds_away[seat] == 60 and silent.names().has(name) { silent.leave(name, now) }
         }
       }
+      else => {}
     }
 
-    expect room.game?.stage() == silent.game?.stage()
-    expect room.game?.contestants == silent.game?.contestants
-    expect room.game?.round == silent.game?.round
-    expect room.game?.history == silent.game?.history
+    expect table.room.game?.stage() == silent.game?.stage()
+    expect table.room.game?.contestants == silent.game?.contestants
+    expect table.room.game?.round == silent.game?.round
+    expect table.room.game?.history == silent.game?.history
     for seat, name in names {
       is_seated = silent.names().has(name) and (silent.has_game() or seconds_away[seat] is none)
-      expect room.names().has(name) == is_seated
+      expect table.has(seat) == is_seated
       if not is_seated { continue }
-      text = room.take_outbox(name).text
+      text = table.read(name)
       expect names.all(other => other == name or not text.contains(key_of(other)))
     }
 
-    if not room.has_game() { return }
+    if not table.room.has_game() { return }
   }
 }
 
@@ -198,45 +246,17 @@ fn move_in(news: Str, title: Str) -> Heard? {
   Heard { player, told, in_full }
 }
 
-// The answer to the round that's on, which is unveiled at a copy of the table.
-fn answer_at(take game: Game) -> Text {
-  for seat in 0..game.contestants.size { game.leave(seat, Clock.monotonic()) }
-  (game.round.solution() else panic("everyone has left")).title
-}
+type WhileAnnStays = Step where it is :play(_, _) | :guess(_, _) | :answer(_) | :quit(1..=3) | :wait
 
-type PictureIndex = Int where 0 <= it < 32
-type Deed = move(Seat, Move) | guess(Seat, PictureIndex) | answer(Seat) | quit(Seat) | wait
-
-// The model is a list of what ann, who never quits, has heard. Everyone asks after every deed.
-test "history is what the table was told, with the guesses that one may know" (deeds: List<Deed>) {
-  names: List<Name> = ["ann", "bob", "cy", "dee"]
-  var room = Room(30s), now = Clock.monotonic(), heard = List<Heard>(), number = 1, is_on = true
-  for name in names { room.seat(name) }
-  room.handle("ann", :start, now, 1)
-  _ = room.take_outbox("ann")
-  for deed in deeds {
-    title: Text = match deed {
-      :move(_, :guess(word)) => word
-      :guess(_, index) => gallery.pictures[index].title
-      else => answer_at(room.game else return)
-    }
-
-    match deed {
-      :move(seat, move) if room.names().has(names[seat]) => {
-        room.handle(names[seat], :play(move), now, 2)
-      }
-      :guess(seat, _) | :answer(seat) if room.names().has(names[seat]) => {
-        room.handle(names[seat], :play(:guess(title)), now, 2)
-      }
-      :quit(seat) if seat > 0 and room.names().has(names[seat]) => room.leave(names[seat], now)
-      :move(_, _) | :guess(_, _) | :answer(_) | :quit(_) => {}
-      :wait => {
-        now += 30s
-        room.tick(now)
-      }
-    }
-
-    news = room.take_outbox("ann").text
+// The model is a list of what ann has heard. Everyone asks after every step.
+test "history is what the table was told, with the guesses that one may know" (
+  steps: List<WhileAnnStays>,
+) {
+  var table = playing_table(4), heard = List<Heard>(), number = 1, is_on = true
+  for step in steps {
+    title = table.word_guessed_in(step)
+    table.act(step)
+    news = table.read("ann")
     if news.contains("Game over") { return }
     if move_in(news, title) is some(move) { heard.push(move) }
     if news.contains("It was the") { is_on = false }
@@ -246,12 +266,12 @@ test "history is what the table was told, with the guesses that one may know" (d
       is_on = true
     }
 
-    for name in room.names() {
-      _ = room.take_outbox(name)
-      room.handle(name, :history, now, 2)
+    for name in table.room.names() {
+      _ = table.read(name)
+      table.room.handle(name, :history, table.now, 2)
       lines =
         heard.map(move => if is_on and move.player != name { move.told } else { move.in_full })
-      expect room.take_outbox(name).text
+      expect table.read(name)
         == if lines.is_empty() {
           "No moves yet in round {number}.\n"
         } else {
@@ -261,46 +281,25 @@ test "history is what the table was told, with the guesses that one may know" (d
   }
 }
 
-type Rival = Int where 1 <= it <= 3
-
-type Trip =
-  | join(Rival)
-  | quit(Rival)
-  | drop_and_return(Rival)
-  | take_over(Rival)
-  | join_and_start(Rival)
-
-fn Room.make_trip(edit self, trip: Trip, now: MonotonicTime) {
-  names: List<Name> = ["ann", "bob", "cy", "dee"]
-  match trip {
-    :join(rival) => @seat(names[rival]) catch _ {}
-    :quit(rival) if @names().has(names[rival]) => @leave(names[rival], now)
-    :drop_and_return(rival) if @names().has(names[rival]) and @has_game() => {
-      @hold_seat(names[rival], now + 2m, address: none)
-      @rejoin(key_of(names[rival]), 1, now)
-    }
-    :take_over(rival) => @rejoin(key_of(names[rival]), 1, now) catch _ {}
-    :join_and_start(rival) => {
-      @seat(names[rival]) catch _ { return }
-      @handle(names[rival], :start, now, 1)
-    }
-    :quit(_) | :drop_and_return(_) => {}
-  }
-}
+type RivalsTrip = Step
+  where it is :join(1..=3)
+    | :join_and_start(1..=3)
+    | :quit(1..=3)
+    | :rejoin(1..=3)
+    | :drop_and_rejoin(1..=3)
 
 // No time passes, and ann reads nothing, so her rivals are as fast and she's as slow as can be.
 test "however often others come and go, the news of it runs dry before it cuts me off" (
-  trips: [Trip; 5],
+  steps: [RivalsTrip; 5],
 ) {
-  var room = Room(30s), now = Clock.monotonic()
-  room.seat("ann")
+  var table = waiting_table(1)
   for _ in 0..150 {
-    for trip in trips { room.make_trip(trip, now) }
+    for step in steps { table.act(step) }
   }
 
-  expect not room.take_outbox("ann").is_last
-  for trip in trips { room.make_trip(trip, now) }
-  expect room.take_outbox("ann").text == ""
+  expect not table.room.take_outbox("ann").is_last
+  for step in steps { table.act(step) }
+  expect table.read("ann") == ""
 }
 
 type Milliseconds = Int where 0 <= it <= 2000
@@ -320,48 +319,29 @@ test "a table is too busy just when it has seated ten in ten seconds" (gaps: [Mi
   }
 }
 
-// Ann sits silent, and after each deed she drops and comes back at a copy of the table. The waits
-// at the end see the game out.
-test "coming back shows the unveiling that the table was told, until the next round" (
-  deeds: List<Deed>,
-) {
-  names: List<Name> = ["ann", "bob", "cy"]
-  var room = Room(30s), now = Clock.monotonic(), told: Text? = none
-  for name in names { room.seat(name) }
-  room.handle("ann", :use_style(each(Style.all)), now, 1)
-  room.handle("ann", :start, now, 1)
-  for deed in deeds + List.filled(20, Deed.wait) {
-    game = copy room.game else return
-    match deed {
-      :move(seat, move) if room.has_rival(seat) => room.handle(names[seat], :play(move), now, 2)
-      :answer(seat) if room.has_rival(seat) => {
-        room.handle(names[seat], :play(:guess(answer_at(game))), now, 2)
-      }
-      :quit(seat) if room.has_rival(seat) => room.leave(names[seat], now)
-      :move(_, _) | :guess(_, _) | :answer(_) | :quit(_) => {}
-      :wait => {
-        now += 30s
-        room.tick(now)
-      }
-    }
+// From an unveiling to the end of the text. Who has left is cut out, as that can change in a break.
+fn unveiling_in(text: Str) -> Text? {
+  (try text.cut_text("\n\nIt was the ").1).replace(", and has left", "")
+}
 
-    news = room.take_outbox("ann").text
+type WhileAnnIsSilent = Step where it is :play(1 | 2, _) | :answer(1 | 2) | :quit(1 | 2) | :wait
+
+// After each step, ann drops and comes back at a copy of the table. The waits at the end see the
+// game out.
+test "coming back shows the unveiling that the table was told, until the next round" (
+  steps: List<WhileAnnIsSilent>,
+) {
+  var table = playing_table(3), told: Text? = none
+  table.act(:ask(0, :use_style(each(Style.all))))
+  for step in steps + List.filled(20, Step.wait) {
+    table.act(step)
+    news = table.read("ann")
     if news.contains("Game over") { return }
     if news.contains("=== Round") { told = none }
     if unveiling_in(news) is some(unveiling) { told = unveiling }
 
-    var elsewhere = copy room
-    elsewhere.hold_seat("ann", now + 2m, address: none)
-    elsewhere.rejoin(key_of("ann"), 1, now)
-    expect unveiling_in(elsewhere.take_outbox("ann").text) == told
+    var elsewhere = copy table
+    elsewhere.act(:drop_and_rejoin(0))
+    expect unveiling_in(elsewhere.read("ann")) == told
   }
-}
-
-fn Room.has_rival(self, seat: Seat) -> Bool {
-  seat is 1 | 2 and @names().has(["bob", "cy"][seat - 1])
-}
-
-// From an unveiling to the end of the text. Who has left is cut out, as that can change in a break.
-fn unveiling_in(text: Str) -> Text? {
-  (try text.cut_text("\n\nIt was the ").1).replace(", and has left", "")
 }
