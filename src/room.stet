@@ -8,7 +8,7 @@ import ./key { Key }
 import ./pane
 import ./round { Round, Seat, Solution, max_players, min_players }
 import ./screen { Style }
-import ./wording
+import ./wording { News }
 
 const max_outbox_size = 64 << 10  // A player who falls further behind than this is disconnected.
 const too_far_behind = "You fell too far behind. Goodbye.\n"
@@ -233,7 +233,7 @@ pub fn Room.leave(edit self, name: Str, now: MonotonicTime) {
   edit game = @game else return @tell_everyone(wording.has_left(name))
   was_unveiled = game.round.is_over()
   game.leave(game.seat_of(name), now)
-  @announce_departure(name, was_unveiled)
+  @announce(:departure(name, was_unveiled))
 }
 
 // `seed` is for dealing, if the request starts a game.
@@ -279,7 +279,7 @@ fn Room.start(edit self, now: MonotonicTime, seed: u64) {
   if @members.size < min_players { fail Refusal.too_few_players }
   for edit member in @members { member.drops = 0 }
   @game = Game(@members.map(member => member.name), @turn_time, now, seed)
-  @announce(:round_began)
+  @announce(:event(:round_began))
 }
 
 fn Room.look(edit self, name: Str) {
@@ -313,7 +313,7 @@ fn Room.play(edit self, name: Str, move: Move, now: MonotonicTime) {
       and game.seat_of(name) returns seat
       and after_play(game, seat, move, now) returns (next, outcome) {
     match outcome {
-      :accepted(event) => @has_announced(old self, next, event)
+      :accepted(event) => @has_announced(old self, next, :event(event))
       :refused(reason) => @has_told(old self, name, wording.refusal(reason))
       :past_the_edge(edge) => @has_told(old self, name, wording.past_the_edge(edge.room))
     }
@@ -327,7 +327,7 @@ fn Room.play(edit self, name: Str, move: Move, now: MonotonicTime) {
     })
   }
 
-  @announce(event)
+  @announce(:event(event))
 }
 
 pub fn Room.is_due(self, now: MonotonicTime) -> Bool {
@@ -381,36 +381,13 @@ fn Room.tick_game(edit self, now: MonotonicTime) {
     identical(next, game) and happened == event
   }
 
-  @announce(event)
+  @announce(:event(event))
 }
 
-fn Room.announce(edit self, event: Event) {
-  claim old @game is some(game) and @has_announced(old self, game, event)
+fn Room.announce(edit self, news: News) {
+  claim old @game is some(game) and @has_announced(old self, game, news)
 
-  @tell_each(
-    (game, seat, member) => wording.announcement(game, event, seat, member.style, member.key)
-  )
-
-  // Without this step, the proof takes the longer search.
-  prove @game is some(game) and every was in old @members {
-    wording.announcement(game, event, game.seat_of(was.name), was.style, was.key) returns _
-  }
-
-  proof in_step(old @members, @members)
-  @clear_finished_game()
-}
-
-fn Room.announce_departure(edit self, name: Str, was_unveiled: Bool) {
-  claim old @game is some(game) and @has_announced_departure(old self, game, name, was_unveiled)
-
-  @tell_each(
-    (game, seat, member) => wording.departure(game, name, was_unveiled, seat, member.style)
-  )
-
-  prove @game is some(game) and every was in old @members {
-    wording.departure(game, name, was_unveiled, game.seat_of(was.name), was.style) returns _
-  }
-
+  @tell_each(news)
   proof in_step(old @members, @members)
   @clear_finished_game()
 }
@@ -426,18 +403,22 @@ fn Room.clear_finished_game(edit self) {
   if not gone.is_empty() { @tell_everyone(wording.have_left(gone)) }
 }
 
-// Tells each player what's meant for their own seat.
-fn Room.tell_each(edit self, text_for: fn(Game, Seat, Member) -> Text) {
+// Tells each player the news as it looks from their own seat.
+fn Room.tell_each(edit self, news: News) {
   claim identical(self, Room { ..old self, members: @members })
   claim @members.size == (old @members).size
   claim @game is some(game) and every position, was in old @members {
     game.seat_of(was.name) returns _
-      and @members[position].was_told(was, text_for(game, game.seat_of(was.name), was))
+      and wording.announcement(game, news, game.seat_of(was.name), was.style, was.key) returns _
+      and @members[position].was_told(
+        was,
+        wording.announcement(game, news, game.seat_of(was.name), was.style, was.key),
+      )
   }
 
   game = @game else panic("only a game has seats")
   for edit member in @members {
-    text = text_for(game, game.seat_of(member.name), member)
+    text = wording.announcement(game, news, game.seat_of(member.name), member.style, member.key)
     member.outbox.add_line(text)
   }
 }

@@ -129,7 +129,7 @@ pub fn ticking_keeps_secrets(edit room: Room, edit twin: Room, viewer: Str, now:
       tick_keeps_secrets(game, twin_game, now)
       if after_tick(game, now) returns (next, some(event))
           and after_tick(twin_game, now) returns (twin_next, _) {
-        announcing(was, twin_was, room, twin, viewer, next, twin_next, event)
+        announcing(was, twin_was, room, twin, viewer, next, twin_next, :event(event))
       }
     }
   }
@@ -231,7 +231,8 @@ pub fn moving_keeps_secrets(
       if after_play(game, seat, move, now) returns (next, outcome)
           and after_play(twin_game, seat, twin_move, now) returns (twin_next, _) {
         match outcome {
-          :accepted(event) => announcing(was, twin_was, room, twin, viewer, next, twin_next, event)
+          :accepted(event) =>
+            announcing(was, twin_was, room, twin, viewer, next, twin_next, :event(event))
           :refused(reason) =>
             telling(was, twin_was, room, twin, viewer, name, wording.refusal(reason))
           :past_the_edge(edge) =>
@@ -389,7 +390,7 @@ proof fn starting(
     identical(room.game, twin.game) and room.tells_same(twin, viewer)
   }
 
-  // Any two deals agree, and the rest is as for any other event.
+  // Any two deals agree, and the rest is as for any other news.
   prove was.members.map(member => member.name) == twin_was.members.map(member => member.name)
 
   deal_keeps_secrets(was.members.map(member => member.name), was.turn_time, now, seed, twin_seed)
@@ -402,7 +403,7 @@ proof fn starting(
       viewer,
       game,
       twin_game,
-      :round_began,
+      :event(:round_began),
     )
   }
 }
@@ -415,10 +416,10 @@ proof fn announcing(
   viewer: Str,
   game: Game,
   twin_game: Game,
-  event: Event,
+  news: News,
 ) {
   require was.agrees_with(twin_was), was.tells_same(twin_was, viewer), game.agrees_with(twin_game)
-  require room.has_announced(was, game, event), twin.has_announced(twin_was, twin_game, event)
+  require room.has_announced(was, game, news), twin.has_announced(twin_was, twin_game, news)
 
   claim room.gives_nothing_away(twin, viewer)
   claim if identical(game, twin_game) {
@@ -426,13 +427,7 @@ proof fn announcing(
   }
 
   same_stayers(was, twin_was, viewer, game, twin_game)
-  prove room.members.size == twin.members.size
-  prove every position, member in room.members {
-    member.name == twin.members[position].name
-      and member.presence == twin.members[position].presence
-      and member.drops == twin.members[position].drops
-  }
-
+  prove agree(room.members, twin.members)
   prove room.agrees_with(twin)
   prove every position, member in was.stayers(game) {
     if member.name == viewer
@@ -445,51 +440,11 @@ proof fn announcing(
     announcement_keeps_secrets(
       game,
       twin_game,
-      event,
+      news,
       game.seat_of(viewer),
       member.style,
       member.key,
     )
-  }
-}
-
-proof fn departing(
-  was: Room,
-  twin_was: Room,
-  room: Room,
-  twin: Room,
-  viewer: Str,
-  game: Game,
-  twin_game: Game,
-  name: Str,
-  was_unveiled: Bool,
-) {
-  require was.agrees_with(twin_was), was.tells_same(twin_was, viewer), game.agrees_with(twin_game)
-  require room.has_announced_departure(was, game, name, was_unveiled),
-    twin.has_announced_departure(twin_was, twin_game, name, was_unveiled)
-
-  claim room.gives_nothing_away(twin, viewer)
-  claim if identical(game, twin_game) {
-    identical(room.game, twin.game) and room.tells_same(twin, viewer)
-  }
-
-  same_stayers(was, twin_was, viewer, game, twin_game)
-  prove room.members.size == twin.members.size
-  prove every position, member in room.members {
-    member.name == twin.members[position].name
-      and member.presence == twin.members[position].presence
-      and member.drops == twin.members[position].drops
-  }
-
-  prove room.agrees_with(twin)
-  prove every position, member in was.stayers(game) {
-    if member.name == viewer
-        and (identical(game, twin_game) or shows_same(game, twin_game, game.seat_of(viewer))) {
-      room.members[position] == twin.members[position]
-    }
-  } by {
-    prove member == twin_was.stayers(twin_game)[position]
-    prove twin_game.seat_of(viewer) == game.seat_of(viewer)
   }
 }
 
@@ -608,7 +563,8 @@ proof fn seeing_off(
     same_stage(game, twin_game)
     if after_leave(game, seat, now) returns next
         and after_leave(twin_game, seat, now) returns twin_next {
-      departing(rest, twin_rest, room, twin, viewer, next, twin_next, name, game.round.is_over())
+      news: News = :departure(name, game.round.is_over())
+      announcing(rest, twin_rest, room, twin, viewer, next, twin_next, news)
     }
   }
 }

@@ -164,45 +164,20 @@ spec fn Member.has_heard(self, was: Member, news: Str, game: Game, gone: [Name])
   }
 }
 
-// Whether each member has been told of this event, as it looks from the seat with their name.
-spec fn Room.has_announced(self, was: Room, game: Game, event: Event) -> Bool {
+// Whether each member has been told this news, as it looks from the seat with their name.
+spec fn Room.has_announced(self, was: Room, game: Game, news: News) -> Bool {
   @has_moved_on(was, game) and every position, member in was.stayers(game) {
     game.seat_of(member.name) returns _
       and wording.announcement(
         game,
-        event,
+        news,
         game.seat_of(member.name),
         member.style,
         member.key,
       ) returns _
       and @members[position].has_heard(
         member,
-        wording.announcement(game, event, game.seat_of(member.name), member.style, member.key),
-        game,
-        absent(was.members),
-      )
-  }
-}
-
-spec fn Room.has_announced_departure(
-  self,
-  was: Room,
-  game: Game,
-  name: Str,
-  was_unveiled: Bool,
-) -> Bool {
-  @has_moved_on(was, game) and every position, member in was.stayers(game) {
-    game.seat_of(member.name) returns _
-      and wording.departure(
-        game,
-        name,
-        was_unveiled,
-        game.seat_of(member.name),
-        member.style,
-      ) returns _
-      and @members[position].has_heard(
-        member,
-        wording.departure(game, name, was_unveiled, game.seat_of(member.name), member.style),
+        wording.announcement(game, news, game.seat_of(member.name), member.style, member.key),
         game,
         absent(was.members),
       )
@@ -214,7 +189,7 @@ spec fn Room.has_announced_departure(
 spec fn Room.has_started(self, was: Room, now: MonotonicTime, seed: u64) -> Bool {
   was.deal(now, seed) returns _
     and was.deal(now, seed) is some(game)
-    and @has_announced(was.with_no_drops(), game, :round_began)
+    and @has_announced(was.with_no_drops(), game, :event(:round_began))
 }
 
 fn Room.with_no_drops(self) -> Room {
@@ -284,11 +259,10 @@ spec fn Room.has_seen_off(self, was: Room, name: Str, now: MonotonicTime) -> Boo
   if was.game is some(game) {
     game.seat_of(name) returns _
       and after_leave(game, game.seat_of(name), now) returns _
-      and @has_announced_departure(
+      and @has_announced(
         rest,
         after_leave(game, game.seat_of(name), now),
-        name,
-        game.round.is_over(),
+        :departure(name, game.round.is_over()),
       )
   } else {
     wording.has_left(name) returns _ and @has_told_everyone(rest, wording.has_left(name))
@@ -320,7 +294,11 @@ spec fn Room.is_next_to_leave(self, position: Size, now: MonotonicTime) -> Bool 
 spec fn Room.has_ticked_game(self, was: Room, now: MonotonicTime) -> Bool {
   game = was.game else return identical(self, was)
   if after_tick(game, now) returns (next, happened) {
-    if happened is some(event) { @has_announced(was, next, event) } else { identical(self, was) }
+    if happened is some(event) {
+      @has_announced(was, next, :event(event))
+    } else {
+      identical(self, was)
+    }
   }
 }
 

@@ -14,7 +14,7 @@ pub proof fn wording_keeps_secrets(
 ) {
   require game.agrees_with(twin), seat < game.contestants.size
 
-  claim wording.news(game, event, seat, key) == wording.news(twin, event, seat, key)
+  claim wording.event_lines(game, event, seat, key) == wording.event_lines(twin, event, seat, key)
   claim wording.prompt(game, seat) == wording.prompt(twin, seat)
   claim if game.round.lens(seat) == twin.round.lens(seat)
       and game.round.view(seat) == twin.round.view(seat) {
@@ -25,7 +25,7 @@ pub proof fn wording_keeps_secrets(
 proof fn announcement_keeps_secrets(
   game: Game,
   twin: Game,
-  event: Event,
+  news: News,
   seat: Seat,
   style: Style,
   key: Key,
@@ -33,12 +33,12 @@ proof fn announcement_keeps_secrets(
   require game.agrees_with(twin), seat < game.contestants.size
 
   claim if shows_same(game, twin, seat) {
-    wording.announcement(game, event, seat, style, key)
-      == wording.announcement(twin, event, seat, style, key)
+    wording.announcement(game, news, seat, style, key)
+      == wording.announcement(twin, news, seat, style, key)
   }
 
   same_stage(game, twin)
-  wording_keeps_secrets(game, twin, seat, event, style, key)
+  if news is :event(event) { wording_keeps_secrets(game, twin, seat, event, style, key) }
 }
 
 proof fn catching_up_keeps_secrets(game: Game, twin: Game, seat: Seat, style: Style) {

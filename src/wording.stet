@@ -8,19 +8,32 @@ const warning = "Miss your next turn too, and you're out of this round."
 
 fn name_at(game: Game, seat: Seat) -> Str { game.contestants[seat].name }
 
-// All that one seat is told when something has happened.
-pub fn announcement(game: Game, event: Event, seat: Seat, style: Style, key: Key) -> Text {
-  claim result.starts_with(news(game, event, seat, key))
+// What a whole table is told of its game. A departure isn't an Event, since the game doesn't list
+// it. `was_unveiled` is whether the round had ended before it.
+pub type News = event(Event) | departure(name: Str, was_unveiled: Bool)
+
+// All that one seat is told of some news.
+pub fn announcement(game: Game, news: News, seat: Seat, style: Style, key: Key) -> Text {
+  claim if news is :event(event) { result.starts_with(event_lines(game, event, seat, key)) }
 
   // Whenever the board has changed, everyone is shown their own.
-  claim if event is :round_began | :slid(_, _, _, _) {
-    result.starts_with("{news(game, event, seat, key)}\n{board_for(game, seat, style)}\n")
+  claim if news is :event(event) and event is :round_began | :slid(_, _, _, _) {
+    result.starts_with("{event_lines(game, event, seat, key)}\n{board_for(game, seat, style)}\n")
   }
 
-  text = news(game, event, seat, key)
-  next = aftermath(game, seat, style)
-  if event is not :round_began | :slid(_, _, _, _) { return "{text}\n{next}" }
-  "{text}\n{board_for(game, seat, style)}\n{next}"
+  match news {
+    :event(event) => {
+      text = event_lines(game, event, seat, key)
+      next = aftermath(game, seat, style)
+      if event is not :round_began | :slid(_, _, _, _) { return "{text}\n{next}" }
+      "{text}\n{board_for(game, seat, style)}\n{next}"
+    }
+    :departure(name, was_unveiled) => {
+      // No picture is unveiled twice.
+      next = if was_unveiled { prompt(game, seat) } else { aftermath(game, seat, style) }
+      "{has_left(name)}\n{next}"
+    }
+  }
 }
 
 pub fn has_sat_down(name: Str, names: [Text]) -> Text {
@@ -41,12 +54,6 @@ pub fn is_back(name: Str) -> Text { "{name} is back." }
 pub fn has_left(name: Str) -> Text { "{name} has left." }
 
 pub fn have_left(names: [Text]) -> Text { names.map(name => has_left(name)).join("\n") }
-
-// All that one seat is told when a rival has left the game. No picture is unveiled twice.
-pub fn departure(game: Game, name: Str, was_unveiled: Bool, seat: Seat, style: Style) -> Text {
-  next = if was_unveiled { prompt(game, seat) } else { aftermath(game, seat, style) }
-  "{has_left(name)}\n{next}"
-}
 
 pub fn look(game: Game, seat: Seat, style: Style) -> Text {
   claim result.starts_with(board_for(game, seat, style))
@@ -126,7 +133,7 @@ fn aftermath(game: Game, seat: Seat, style: Style) -> Text {
 
 // The news of something that has just happened. It's the same for everyone, except for a warning
 // and the listener's own key.
-pub fn news(game: Game, event: Event, listener: Seat, key: Key) -> Text {
+pub fn event_lines(game: Game, event: Event, listener: Seat, key: Key) -> Text {
   claim if event is :ran_out_of_time(seat, :warned) {
     line = "{game.contestants[seat].name} runs out of time."
     if listener == seat { result == "{line}\n{warning}" } else { result == line }
