@@ -20,7 +20,7 @@ pub type Hall {
   rejoin_time: Duration,
   rooms: Table<Text, Room> = Table(),
   table_by_key: Table<Key, Text> = Table(),
-  held_seats: Int = 0,                             // for players who are away, at all the tables
+  held_seat_count: Int = 0,                        // for players who are away, at all the tables
   held_by_address: Table<Address, Int> = Table(),  // the same seats, with no row for 0
   last_connection: ConnectionId = 0,
 }
@@ -40,9 +40,9 @@ pub fn new(turn_time: Duration, rejoin_time: Duration) -> SharedState<Hall> {
 fn Hall.change_room<E>(edit self, edit tx: Tx, table: Str, change: fn(edit Room) fails E) fails E {
   edit room = @rooms.at_to_edit(table)
   keys = room.keys()
-  held_before = room.held_seats()
+  held_before = room.held_seat_addresses()
   change(edit room)
-  held_after = room.held_seats()
+  held_after = room.held_seat_addresses()
   for key in keys {
     if not room.has_key(key) { @table_by_key.remove(key) }
   }
@@ -54,12 +54,16 @@ fn Hall.change_room<E>(edit self, edit tx: Tx, table: Str, change: fn(edit Room)
 }
 
 fn Hall.count_held_seat(edit self, address: Address, change: Int) {
-  @held_seats += change
+  @held_seat_count += change
   count = @seats_held_for(address) + change
   if count == 0 { @held_by_address.remove(address) } else { @held_by_address.put(address, count) }
 }
 
 fn Hall.seats_held_for(self, address: Address) -> Int { @held_by_address.get(address) else 0 }
+
+fn Hall.can_hold_seat_for(self, address: Address) -> Bool {
+  @held_seat_count < max_held_seats and @seats_held_for(address) < max_held_seats_per_address
+}
 
 fn Hall.next_connection(edit self) -> ConnectionId {
   @last_connection += 1
@@ -112,8 +116,7 @@ fn disconnect(table: Str, connection: ConnectionId, address: Address) {
     player = hall.player_on(table, connection) else return
     now = Clock.monotonic()
     until = now + hall.rejoin_time
-    can_hold =
-      hall.held_seats < max_held_seats and hall.seats_held_for(address) < max_held_seats_per_address
+    can_hold = hall.can_hold_seat_for(address)
     hall.change_room(edit tx, table, room => {
       if room.has_game() and can_hold {
         room.hold_seat(player, until, address)

@@ -66,7 +66,7 @@ test "1,000 seats are held, and each that's given up makes room" with Shared = n
 
   _ = tasks.within(2m + 1s, keep_time)
   expect shared_state.read(Shared, hall => {
-    hall.held_seats == 0
+    hall.held_seat_count == 0
       and hall.held_by_address.is_empty()
       and hall.rooms.is_empty()
       and hall.table_by_key.is_empty()

@@ -108,7 +108,7 @@ pub table Refusal | advice: Str {
   name_taken      | "Somebody at that table has that name."
   name_is_key     | "That's a key, so keep it to yourself. Type: rejoin KEY"
   table_full      | "That table is full. Try another: join NAME TABLE"
-  table_busy      | "That table is in the middle of a game. Try another: join NAME TABLE"
+  game_is_on      | "That table is in the middle of a game. Try another: join NAME TABLE"
   too_many_joins  | "That table is too busy. Try again in a few seconds."
   no_seat_held    | "No seat is held for that key."
   too_few_players | "A game needs at least two players."
@@ -127,7 +127,7 @@ pub fn Room.keys(self) -> List<Key> { @members.map(member => member.key) }
 pub fn Room.has_key(self, key: Str) -> Bool { @members.any(member => member.key == key) }
 
 // For each seat that's held, the address of the connection that was lost.
-pub fn Room.held_seats(self) -> List<Address> {
+pub fn Room.held_seat_addresses(self) -> List<Address> {
   @members.filter_map(member => if member.presence is :away(_, address) {
     some(address)
   } else {
@@ -167,7 +167,7 @@ pub fn Room.join(edit self, name: Name, key: Key, connection: ConnectionId, now:
     ) and every position, was in old @members { @members[position].was_told(was, line) }
   }
 
-  if @game is not none { fail Refusal.table_busy }
+  if @game is not none { fail Refusal.game_is_on }
   if @members.size >= max_players { fail Refusal.table_full }
   if @members.any(member => member.name == name) { fail Refusal.name_taken }
   recent = @seatings.filter(at => now < at + seating_window)
