@@ -50,6 +50,19 @@ fn Member.is_overdue(self, now: MonotonicTime) -> Bool {
   @presence is :away(until, _) and until <= now
 }
 
+// Someone who's away has no connection to send news to, and gets none of it on coming back.
+fn Member.tell(edit self, line: Str) {
+  if not @is_away() { @outbox.add_line(line) }
+}
+
+// What the table is told of a player's latest drop.
+type DropNotice = drop_and_return | final_notice | nothing
+
+fn Member.drop_notice(self) -> DropNotice {
+  if @drops <= max_drops_told { return :drop_and_return }
+  if @drops == max_drops_told + 1 { :final_notice } else { :nothing }
+}
+
 pub type Room {
   turn_time: Duration,
   members: List<Member> = [],
@@ -186,14 +199,14 @@ pub fn Room.hold_seat(edit self, name: Str, until: MonotonicTime, address: Addre
   claim identical(@game, old @game) and @has_held_seat(old self, name, until, address)
 
   position = @position_of(name)
-  drops = @members[position].drops + 1
-  @members[position].drops = drops
-  @members[position].presence = :away(until, address)
-  @members[position].outbox = Outbox { is_last: true }  // It takes no news while they're away.
-  if drops <= max_drops_told {
-    @tell_everyone(wording.is_away(name))
-  } else if drops == max_drops_told + 1 {
-    @tell_everyone(wording.keeps_dropping(name))
+  edit member = @members[position]
+  member.presence = :away(until, address)
+  member.outbox = Outbox {}
+  member.drops += 1
+  match member.drop_notice() {
+    :drop_and_return => @tell_everyone(wording.is_away(name))
+    :final_notice => @tell_everyone(wording.keeps_dropping(name))
+    :nothing => {}
   }
 }
 
@@ -214,14 +227,14 @@ pub fn Room.rejoin(edit self, key: Str, connection: ConnectionId, now: Monotonic
   position = @members.find_where(member => member.key == key) else fail Refusal.no_seat_held
   if @members[position].is_overdue(now) { fail Refusal.no_seat_held }
   name = @members[position].name
-  if @members[position].is_away() and @members[position].drops <= max_drops_told {
+  if @members[position].is_away() and @members[position].drop_notice() is :drop_and_return {
     @tell_everyone(wording.is_back(name))
   }
 
   edit member = @members[position]
   member.presence = :connected(connection)
   member.outbox = Outbox {}
-  member.outbox.add_line(wording.welcome_back(@game, name, member.style))
+  member.tell(wording.welcome_back(@game, name, member.style))
 }
 
 pub fn Room.leave(edit self, name: Str, now: MonotonicTime) {
@@ -419,7 +432,7 @@ fn Room.tell_each(edit self, news: News) {
   game = @game else panic("only a game has seats")
   for edit member in @members {
     text = wording.announcement(game, news, game.seat_of(member.name), member.style, member.key)
-    member.outbox.add_line(text)
+    member.tell(text)
   }
 }
 
@@ -443,13 +456,13 @@ pub fn Room.tell(edit self, name: Str, line: Str) {
   claim @has_told(old self, name, line)
 
   position = @position_of(name)
-  @members[position].outbox.add_line(line)
+  @members[position].tell(line)
 }
 
 fn Room.tell_everyone(edit self, line: Str) {
   claim @has_told_everyone(old self, line)
 
-  for edit member in @members { member.outbox.add_line(line) }
+  for edit member in @members { member.tell(line) }
 }
 
 fn Room.names(self) -> List<Name> { @members.map(member => member.name) }

@@ -223,6 +223,7 @@ test "dropping and coming back is the same as sitting silent" (steps: List<WithD
       if not is_seated { continue }
       text = table.read(name)
       expect names.all(other => other == name or not text.contains(key_of(other)))
+      if seconds_away[seat] is not none { expect text == "" }
     }
 
     if not table.room.has_game() { return }

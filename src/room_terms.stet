@@ -9,11 +9,14 @@ spec fn Member.is_same_but_for_outbox(self, was: Member) -> Bool {
     and @style == was.style
 }
 
+// Whether news can no longer reach this member, who's away or is being cut off.
+spec fn Member.is_out_of_reach(self) -> Bool { @presence is :away(_, _) or @outbox.is_last }
+
 // Whether this is the member `was`, told this line and nothing else.
 spec fn Member.was_told(self, was: Member, line: Str) -> Bool {
   is_too_much = was.outbox.text.size + line.size > max_outbox_size
   @is_same_but_for_outbox(was)
-    and if was.outbox.is_last {
+    and if was.is_out_of_reach() {
       @outbox == was.outbox
     } else if is_too_much {
       @outbox.is_last and @outbox.text == was.outbox.text + too_far_behind
@@ -25,7 +28,7 @@ spec fn Member.was_told(self, was: Member, line: Str) -> Bool {
 // The same, for two lines.
 spec fn Member.was_told_both(self, was: Member, first: Str, second: Str) -> Bool {
   size = was.outbox.text.size + first.size
-  if was.outbox.is_last or size > max_outbox_size { return @was_told(was, first) }
+  if was.is_out_of_reach() or size > max_outbox_size { return @was_told(was, first) }
   @is_same_but_for_outbox(was)
     and if size + 1 + second.size > max_outbox_size {
       @outbox.is_last and @outbox.text == was.outbox.text + first + "\n" + too_far_behind
@@ -218,7 +221,7 @@ spec fn Room.has_held_seat(
       ..gone,
       presence: :away(until, address),
       drops: @members[position].drops,
-      outbox: Outbox { is_last: true },
+      outbox: Outbox {},
     }
     and every at, member in was.members {
       if at != position and gone.drops < 10 {
