@@ -173,7 +173,7 @@ pub fn Room.join(edit self, name: Name, key: Key, connection: ConnectionId, now:
   claim if fails :too_many_joins { has_place }
   claim if fails { identical(self, old self) }
   claim if succeeds { @game is none and @names() == (old self).names() + [name] }
-  claim if succeeds and wording.has_sat_down(name, @names()) returns line {
+  claim if succeeds and wording.seating_text(name, @names()) returns line {
     @members[(old @members).size].was_told(
       Member { name, key, presence: :connected(connection) },
       "{line}\n{wording.how_to_rejoin(key)}",
@@ -186,7 +186,7 @@ pub fn Room.join(edit self, name: Name, key: Key, connection: ConnectionId, now:
   recent = @seatings.filter(at => now < at + seating_window)
   if recent.size >= max_seatings { fail Refusal.too_many_joins }
   @seatings = recent + [now]
-  news = wording.has_sat_down(name, @names() + [name])
+  news = wording.seating_text(name, @names() + [name])
   @tell_everyone(news)
   @members.push(Member { name, key, presence: :connected(connection) })
   @tell(name, "{news}\n{wording.how_to_rejoin(key)}")
@@ -204,8 +204,8 @@ pub fn Room.hold_seat(edit self, name: Str, until: MonotonicTime, address: Addre
   member.outbox = Outbox {}
   member.drops += 1
   match member.drop_notice() {
-    :drop_and_return => @tell_everyone(wording.is_away(name))
-    :final_notice => @tell_everyone(wording.keeps_dropping(name))
+    :drop_and_return => @tell_everyone(wording.drop_text(name))
+    :final_notice => @tell_everyone(wording.final_drop_text(name))
     :nothing => {}
   }
 }
@@ -228,7 +228,7 @@ pub fn Room.rejoin(edit self, key: Str, connection: ConnectionId, now: Monotonic
   if @members[position].is_overdue(now) { fail Refusal.no_seat_held }
   name = @members[position].name
   if @members[position].is_away() and @members[position].drop_notice() is :drop_and_return {
-    @tell_everyone(wording.is_back(name))
+    @tell_everyone(wording.return_text(name))
   }
 
   edit member = @members[position]
@@ -243,7 +243,7 @@ pub fn Room.leave(edit self, name: Str, now: MonotonicTime) {
   claim before Game.leave(game, seat, at) { game.contestants[seat].name == name and at == now }
 
   @members.retain(member => member.name != name)
-  edit game = @game else return @tell_everyone(wording.has_left(name))
+  edit game = @game else return @tell_everyone(wording.departure_text(name))
   was_unveiled = game.round.is_over()
   game.leave(game.seat_of(name), now)
   @announce(:departure(name, was_unveiled))
@@ -413,7 +413,7 @@ fn Room.clear_finished_game(edit self) {
   gone = @members.filter(member => member.is_away()).map(member => member.name)
   @members.retain(member => not member.is_away())
   @game = none
-  if not gone.is_empty() { @tell_everyone(wording.have_left(gone)) }
+  if not gone.is_empty() { @tell_everyone(wording.departures_text(gone)) }
 }
 
 // Tells each player the news as it looks from their own seat.

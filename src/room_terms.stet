@@ -150,8 +150,8 @@ spec fn Room.has_moved_on(self, was: Room, game: Game) -> Bool {
 spec fn Room.has_cleared(self, was: Room, game: Game) -> Bool {
   @has_moved_on(was, game) and every position, member in was.stayers(game) {
     if game.stage() is :over and not absent(was.members).is_empty() {
-      wording.have_left(absent(was.members)) returns _
-        and @members[position].was_told(member, wording.have_left(absent(was.members)))
+      wording.departures_text(absent(was.members)) returns _
+        and @members[position].was_told(member, wording.departures_text(absent(was.members)))
     } else {
       @members[position] == member
     }
@@ -161,7 +161,8 @@ spec fn Room.has_cleared(self, was: Room, game: Game) -> Bool {
 // Whether this is the member `was`, told this news of a game, and then who has left at its end.
 spec fn Member.has_heard(self, was: Member, news: Str, game: Game, gone: [Name]) -> Bool {
   if game.stage() is :over and not gone.is_empty() {
-    wording.have_left(gone) returns _ and @was_told_both(was, news, wording.have_left(gone))
+    wording.departures_text(gone) returns _
+      and @was_told_both(was, news, wording.departures_text(gone))
   } else {
     @was_told(was, news)
   }
@@ -225,10 +226,10 @@ spec fn Room.has_held_seat(
     }
     and every at, member in was.members {
       if at != position and gone.drops < 10 {
-        wording.is_away(name) returns _ and @members[at].was_told(member, wording.is_away(name))
+        wording.drop_text(name) returns _ and @members[at].was_told(member, wording.drop_text(name))
       } else if at != position and gone.drops == 10 {
-        wording.keeps_dropping(name) returns _
-          and @members[at].was_told(member, wording.keeps_dropping(name))
+        wording.final_drop_text(name) returns _
+          and @members[at].was_told(member, wording.final_drop_text(name))
       } else if at != position {
         @members[at] == member
       }
@@ -247,8 +248,8 @@ spec fn Room.has_given_back(self, was: Room, position: Size, connection: Connect
     )
     and every at, member in was.members {
       if at != position and back.is_away() and back.drops <= 10 {
-        wording.is_back(back.name) returns _
-          and @members[at].was_told(member, wording.is_back(back.name))
+        wording.return_text(back.name) returns _
+          and @members[at].was_told(member, wording.return_text(back.name))
       } else if at != position {
         @members[at] == member
       }
@@ -268,7 +269,8 @@ spec fn Room.has_seen_off(self, was: Room, name: Str, now: MonotonicTime) -> Boo
         :departure(name, game.round.is_over()),
       )
   } else {
-    wording.has_left(name) returns _ and @has_told_everyone(rest, wording.has_left(name))
+    wording.departure_text(name) returns _
+      and @has_told_everyone(rest, wording.departure_text(name))
   }
 }
 

@@ -31,29 +31,29 @@ pub fn announcement(game: Game, news: News, seat: Seat, style: Style, key: Key) 
     :departure(name, was_unveiled) => {
       // No picture is unveiled twice.
       next = if was_unveiled { prompt(game, seat) } else { aftermath(game, seat, style) }
-      "{has_left(name)}\n{next}"
+      "{departure_text(name)}\n{next}"
     }
   }
 }
 
-pub fn has_sat_down(name: Str, names: [Text]) -> Text {
+pub fn seating_text(name: Str, names: [Text]) -> Text {
   line = "{name} sits down. At the table: {names.join(", ")}."
   if names.size < round.min_players { line } else { "{line}\nType start when everyone's here." }
 }
 
 pub fn how_to_rejoin(key: Key) -> Text { "If you lose your connection, type: rejoin {key}" }
 
-pub fn is_away(name: Str) -> Text { "{name} has lost the connection." }
+pub fn drop_text(name: Str) -> Text { "{name} has lost the connection." }
 
-pub fn keeps_dropping(name: Str) -> Text {
+pub fn final_drop_text(name: Str) -> Text {
   "{name} keeps losing the connection. You won't be told again in this game."
 }
 
-pub fn is_back(name: Str) -> Text { "{name} is back." }
+pub fn return_text(name: Str) -> Text { "{name} is back." }
 
-pub fn has_left(name: Str) -> Text { "{name} has left." }
+pub fn departure_text(name: Str) -> Text { "{name} has left." }
 
-pub fn have_left(names: [Text]) -> Text { names.map(name => has_left(name)).join("\n") }
+pub fn departures_text(names: [Text]) -> Text { names.map(name => departure_text(name)).join("\n") }
 
 pub fn look(game: Game, seat: Seat, style: Style) -> Text {
   claim result.starts_with(board_for(game, seat, style))
