@@ -62,17 +62,21 @@ pub fn look(game: Game, seat: Seat, style: Style) -> Text {
 }
 
 pub fn history(game: Game, listener: Seat) -> Text {
+  // This is close to the body, but it's all that ties the reply to `history_lines`. Without it, a
+  // slip here could drop or reorder moves, and every other claim would still hold.
   claim history_lines(game, listener) returns _
-    and result == under_heading(game.round_number, history_lines(game, listener))
+    and if game.history.is_empty() {
+      result == "No moves yet in round {game.round_number}."
+    } else {
+      result == "Moves in round {game.round_number}:\n{history_lines(game, listener).join("\n")}"
+    }
 
-  under_heading(game.round_number, history_lines(game, listener))
+  lines = history_lines(game, listener)
+  if lines.is_empty() { return "No moves yet in round {game.round_number}." }
+  "Moves in round {game.round_number}:\n{lines.join("\n")}"
 }
 
-fn under_heading(round_number: Int, moves: [Text]) -> Text {
-  if moves.is_empty() { return "No moves yet in round {round_number}." }
-  "Moves in round {round_number}:\n{moves.join("\n")}"
-}
-
+// One line for each move, in order. It's public for the proof of secrecy.
 pub fn history_lines(game: Game, listener: Seat) -> List<Text> {
   claim result.size == game.history.size and every at, event in game.history {
     history_line(game, event, listener) returns _
@@ -82,13 +86,16 @@ pub fn history_lines(game: Game, listener: Seat) -> List<Text> {
   game.history.map(event => history_line(game, event, listener))
 }
 
-// A guess that the listener may not see reads as it did at the time, like any other move.
-pub fn history_line(game: Game, event: Event, listener: Seat) -> Text {
+// A guess that the listener may not see reads as it did at the time, like any other move. An event
+// never holds the word that was guessed, so that's looked up among the seat's guesses.
+fn history_line(game: Game, event: Event, listener: Seat) -> Text {
   match event {
     :guessed_wrong(seat, left) if game.round.guesses_shown_to(listener, seat) is some(titles) => {
-      "{name_at(game, seat)} guesses {titles[round.max_guesses - left - 1]}, which is wrong."
+      guess_number = round.max_guesses - left  // 1 for the seat's first
+      "{name_at(game, seat)} guesses {titles[guess_number - 1]}, which is wrong."
     }
     :guessed_right(seat, points) if game.round.guesses_shown_to(listener, seat) is some(titles) => {
+      // A right answer is always the seat's last guess.
       "{name_at(game, seat)} guesses {titles[titles.size - 1]}, and earns {points}."
     }
     else => headline(game, event)
