@@ -278,14 +278,6 @@ pub fn Room.handle(edit self, name: Str, request: Request, now: MonotonicTime, s
 
 fn Room.start(edit self, now: MonotonicTime, seed: u64) {
   claim succeeds == (old @game is none and @members.size >= 2)
-
-  // Players take their seats in the order that they sat down.
-  claim if succeeds {
-    @game is some(game)
-      and game.contestants.map(contestant => contestant.name) == @members.map(member => member.name)
-      and game.turn_time == @turn_time
-  }
-
   claim if succeeds { @has_started(old self, now, seed) }
 
   if @game is not none { fail Refusal.already_started }

@@ -200,6 +200,7 @@ fn Room.with_no_drops(self) -> Room {
   Room { ..self, members: @members.map(member => Member { ..member, drops: 0 }) }
 }
 
+// Players take their seats in the order that they sat down, and the game has the table's turn time.
 fn Room.deal(self, now: MonotonicTime, seed: u64) -> Game? {
   if @members.size < min_players { return none }
   Game(@members.map(member => member.name), @turn_time, now, seed)

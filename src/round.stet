@@ -118,6 +118,13 @@ spec fn clears_warning(seat: Seat, before: [Player], after: [Player]) -> Bool {
   }
 }
 
+// The same, and nothing else about that player has changed either.
+spec fn only_clears_warning(seat: Seat, before: [Player], after: [Player]) -> Bool {
+  seat < before.size == after.size and every other, was in before {
+    after[other] == if other == seat { Player { ..was, is_warned: false } } else { was }
+  }
+}
+
 // Whether this seat's player is out, unless they had scored, and nothing else has changed.
 spec fn puts_out(seat: Seat, before: [Player], after: [Player]) -> Bool {
   after.size == before.size and every other, was in before {
@@ -282,11 +289,7 @@ pub fn Round.slide(edit self, seat: Seat, tint: Primary, direction: Direction, d
       and distance <= (old @panes)[Int(tint)].room_to_slide(direction))
   claim if fails { identical(self, old self) }
   claim if succeeds { slid_one(old @panes, @panes, tint, direction, distance) }
-  claim if succeeds { clears_warning(seat, old @players, @players) }
-  claim if succeeds {
-    @players[seat] == Player { ..(old @players)[seat], is_warned: false }
-  }
-
+  claim if succeeds { only_clears_warning(seat, old @players, @players) }
   claim if succeeds { @is_a_turn_after(old self) }
 
   @check_turn(seat)
@@ -298,11 +301,7 @@ pub fn Round.slide(edit self, seat: Seat, tint: Primary, direction: Direction, d
 pub fn Round.pass(edit self, seat: Seat) {
   claim succeeds == ((old self).whose_turn() == seat)
   claim if fails { identical(self, old self) }
-  claim if succeeds { clears_warning(seat, old @players, @players) }
-  claim if succeeds {
-    @players[seat] == Player { ..(old @players)[seat], is_warned: false }
-  }
-
+  claim if succeeds { only_clears_warning(seat, old @players, @players) }
   claim if succeeds { @is_a_turn_after(old self) }
 
   @check_turn(seat)
@@ -341,10 +340,7 @@ pub fn Round.guess(edit self, seat: Seat, title: Str) -> Verdict {
   claim succeeds == (player.is_guessing() and not player.guesses.has(title))
   claim if fails { identical(self, old self) }
   claim if succeeds { clears_warning(seat, old @players, @players) }
-  claim if succeeds {
-    @players[seat].guesses.size == player.guesses.size + 1
-      and (result is :right(_)) == (title == @title)
-  }
+  claim if succeeds { (result is :right(_)) == (title == @title) }
 
   // What's remembered is the word that was guessed, so a refusal to repeat one tells nothing new.
   claim if succeeds { @players[seat].guesses == player.guesses + [title] }
