@@ -73,7 +73,7 @@ pub type Room {
   claim every method { @turn_time == old @turn_time }
 
   // Only a player who sits down counts toward making a table too busy.
-  claim every method except [join, refusal_to_join] { @seatings == old @seatings }
+  claim every method except [join] { @seatings == old @seatings }
 
   // A name finds just one outbox.
   claim every position, member in @members {
@@ -82,13 +82,13 @@ pub type Room {
 
   // The members stay in the order that they sat down, which is how `start` seats them. Only those
   // who are away go when a game ends.
-  claim every method except [join, leave, tick, refusal_to_join] {
+  claim every method except [join, leave, tick] {
     @names() == (old self).names()
       or (@game is none and @names() == present(old @members).map(member => member.name))
   }
 
   // A seat keeps its key, and only rejoining gives it to another connection.
-  claim every method except [join, hold_seat, rejoin, refusal_to_join, refusal_to_rejoin] {
+  claim every method except [join, hold_seat, rejoin] {
     every member in @members {
       any was in old @members {
         member.name == was.name and member.key == was.key and member.presence == was.presence
@@ -97,7 +97,7 @@ pub type Room {
   }
 
   // Once a game is on, only a drop changes the count of them, so nobody can have theirs forgotten.
-  claim every method except [join, hold_seat, refusal_to_join] {
+  claim every method except [join, hold_seat] {
     old @game is none or every member in @members {
       any was in old @members { member.name == was.name and member.drops == was.drops }
     }

@@ -60,35 +60,37 @@ spec fn Room.gives_no_key_away(self, twin: Room, was: Room, twin_was: Room, view
   }
 }
 
-fn Room.refusal_to_join(
-  edit self,
+// These three turn a refusal into a value, so that two can be compared. They aren't methods, or
+// Room's claims on every method would have to exempt them along with the methods that they call.
+fn refusal_to_join(
+  edit room: Room,
   name: Name,
   key: Key,
   connection: ConnectionId,
   now: MonotonicTime,
 ) -> Refusal? {
-  @join(name, key, connection, now) catch refusal { return refusal }
+  room.join(name, key, connection, now) catch refusal { return refusal }
   none
 }
 
-fn Room.refusal_to_rejoin(
-  edit self,
+fn refusal_to_rejoin(
+  edit room: Room,
   key: Str,
   connection: ConnectionId,
   now: MonotonicTime,
 ) -> Refusal? {
-  @rejoin(key, connection, now) catch refusal { return refusal }
+  room.rejoin(key, connection, now) catch refusal { return refusal }
   none
 }
 
-fn Room.refusal_to_handle(
-  edit self,
+fn refusal_to_handle(
+  edit room: Room,
   name: Str,
   request: Request,
   now: MonotonicTime,
   seed: u64,
 ) -> Refusal? {
-  @handle(name, request, now, seed) catch refusal { return refusal }
+  room.handle(name, request, now, seed) catch refusal { return refusal }
   none
 }
 
@@ -107,8 +109,8 @@ pub fn joining_keeps_secrets(
   claim result and room.agrees_with(twin) and room.tells_same(twin, viewer)
 
   prove room.names() == twin.names()
-  room.refusal_to_join(name, key, connection, now)
-    == twin.refusal_to_join(name, twin_key, connection, now)
+  refusal_to_join(edit room, name, key, connection, now)
+    == refusal_to_join(edit twin, name, twin_key, connection, now)
 }
 
 pub fn ticking_keeps_secrets(edit room: Room, edit twin: Room, viewer: Str, now: MonotonicTime)
@@ -185,8 +187,8 @@ pub fn rejoining_keeps_secrets(
 
   spec was = room
   spec twin_was = twin
-  refusal = room.refusal_to_rejoin(key, connection, now)
-  twin_refusal = twin.refusal_to_rejoin(twin_key, connection, now)
+  refusal = refusal_to_rejoin(edit room, key, connection, now)
+  twin_refusal = refusal_to_rejoin(edit twin, twin_key, connection, now)
   prove refusal == twin_refusal
   proof {
     if refusal is none and was.keys().find(key) is some(position) {
@@ -220,8 +222,8 @@ pub fn moving_keeps_secrets(
 
   spec was = room
   spec twin_was = twin
-  refusal = room.refusal_to_handle(name, :play(move), now, seed)
-  twin_refusal = twin.refusal_to_handle(name, :play(twin_move), now, twin_seed)
+  refusal = refusal_to_handle(edit room, name, :play(move), now, seed)
+  twin_refusal = refusal_to_handle(edit twin, name, :play(twin_move), now, twin_seed)
   proof {
     if was.game is some(game)
         and twin_was.game is some(twin_game)
@@ -261,8 +263,8 @@ pub fn starting_keeps_secrets(
 
   spec was = room
   spec twin_was = twin
-  refusal = room.refusal_to_handle(name, :start, now, seed)
-  twin_refusal = twin.refusal_to_handle(name, :start, now, twin_seed)
+  refusal = refusal_to_handle(edit room, name, :start, now, seed)
+  twin_refusal = refusal_to_handle(edit twin, name, :start, now, twin_seed)
   prove refusal == twin_refusal
   proof {
     if refusal is none {
@@ -299,8 +301,8 @@ pub fn listing_keeps_secrets(
 
   spec was = room
   spec twin_was = twin
-  refusal = room.refusal_to_handle(name, :history, now, seed)
-  twin_refusal = twin.refusal_to_handle(name, :history, now, twin_seed)
+  refusal = refusal_to_handle(edit room, name, :history, now, seed)
+  twin_refusal = refusal_to_handle(edit twin, name, :history, now, twin_seed)
   proof {
     if was.game is some(game) and twin_was.game is some(twin_game) {
       listing(was, twin_was, room, twin, viewer, name, game, twin_game)
@@ -328,8 +330,8 @@ pub fn asking_keeps_secrets(
 
   spec was = room
   spec twin_was = twin
-  refusal = room.refusal_to_handle(name, request, now, seed)
-  twin_refusal = twin.refusal_to_handle(name, request, now, twin_seed)
+  refusal = refusal_to_handle(edit room, name, request, now, seed)
+  twin_refusal = refusal_to_handle(edit twin, name, request, now, twin_seed)
   proof {
     if request is :look and was.game is some(game) and twin_was.game is some(twin_game) {
       looking(was, twin_was, room, twin, viewer, name, game, twin_game)
